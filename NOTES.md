@@ -1,0 +1,14 @@
+# Notes
+
+## Open questions about the spec
+- **Are times whole numbers?** The spec asks for exact answers and names no unit. Delays and times are Ints in a unit that the caller picks, and only the cycle time is a fraction.
+- **Which cycle time does a system have if its parts run at different paces?** The slowest part's. A part that doesn't wait for the reported loop may run faster.
+
+## Rules that must always hold
+1. If I start at the latest times, I meet every deadline.
+2. If I start any constrained event later than its latest time, I miss a deadline.
+3. The cycle time is exactly the average delay around the reported loop, and that loop really exists.
+4. No other loop is slower than the reported one, and if there's a loop, one is reported.
+5. An absent link never acts as a delay of zero, or of any other length.
+6. Each event waits for the slowest thing before it, whether I apply, chain, overlay or repeat matrices.
+7. I never get a rounded or wrapped number. An answer is only refused as too large if it really doesn't fit.

@@ -5,6 +5,8 @@
 
 pub module
 
+part parts/times
+
 pub type Matrix {
   pub readonly row_count: Size,
   pub readonly column_count: Size,
@@ -16,7 +18,7 @@ Matrix is Equal
 // Event `to` has to wait until `delay` after event `from`.
 pub data Link { from: Int, to: Int, delay: Int }
 
-pub type Problem = uneven_row(Size) | unknown_event(Int) | size_mismatch(Size, Size)
+pub type Problem = uneven_row(Size) | unknown_event(Int) | size_mismatch(Size, Size) | overflow
 
 Problem is Shown {
   fn text(self) -> Text {
@@ -24,6 +26,7 @@ Problem is Shown {
       :uneven_row(row) => "row {row} isn't as long as row 0"
       :unknown_event(event) => "there's no event {event}"
       :size_mismatch(expected, found) => "expected a size of {expected}, but found {found}"
+      :overflow => "the answer doesn't fit in an Int"
     }
   }
 }
@@ -158,4 +161,14 @@ fn slower(a: Int?, b: Int?) -> Int? {
 
 fn check_size(expected: Size, found: Size) fails Problem {
   if found != expected { fail :size_mismatch(expected, found) }
+}
+
+// Sums are worked out as i128s, so that only a number that's part of the answer can be too large.
+fn narrowed(time: i128?) -> Int? fails Problem {
+  exact = time else return none
+  Int.of(exact) else fail :overflow
+}
+
+spec fn fits(time: Int?) -> Bool {
+  if time is some(t) { Int.min_value() <= t <= Int.max_value() } else { true }
 }

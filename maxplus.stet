@@ -5,7 +5,7 @@
 
 pub module
 
-part parts/times
+part parts/times, parts/deadlines
 
 pub type Matrix {
   pub readonly row_count: Size,

@@ -1,7 +1,5 @@
 import maxplus { Matrix }
-
-const most = Int.max_value()
-const least = Int.min_value()
+import ./helpers { least, most }
 
 test "each event waits for the slowest thing before it" {
   expect Matrix.from_rows([[2, 5], [3, 3]]).apply([1, 0]) == [5, 4]

@@ -5,7 +5,7 @@
 
 pub module
 
-part parts/times, parts/deadlines
+part parts/times, parts/deadlines, parts/products
 
 pub type Matrix {
   pub readonly row_count: Size,

@@ -5,7 +5,7 @@
 
 pub module
 
-part parts/times, parts/deadlines, parts/products
+part parts/times, parts/deadlines, parts/products, parts/powers, proofs/algebra
 
 pub type Matrix {
   pub readonly row_count: Size,
@@ -18,7 +18,12 @@ Matrix is Equal
 // Event `to` has to wait until `delay` after event `from`.
 pub data Link { from: Int, to: Int, delay: Int }
 
-pub type Problem = uneven_row(Size) | unknown_event(Int) | size_mismatch(Size, Size) | overflow
+pub type Problem =
+  | uneven_row(Size)
+  | unknown_event(Int)
+  | size_mismatch(Size, Size)
+  | not_square
+  | overflow
 
 Problem is Shown {
   fn text(self) -> Text {
@@ -26,6 +31,7 @@ Problem is Shown {
       :uneven_row(row) => "row {row} isn't as long as row 0"
       :unknown_event(event) => "there's no event {event}"
       :size_mismatch(expected, found) => "expected a size of {expected}, but found {found}"
+      :not_square => "only a square matrix can be repeated"
       :overflow => "the answer doesn't fit in an Int"
     }
   }

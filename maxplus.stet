@@ -7,6 +7,10 @@ pub module
 
 part parts/times, parts/deadlines, parts/products, parts/powers, proofs/algebra
 
+import ./fraction
+
+pub type Fraction = fraction.Fraction
+
 pub type Matrix {
   pub readonly row_count: Size,
   pub readonly column_count: Size,

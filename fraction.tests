@@ -1,0 +1,18 @@
+expect "{average(14, 4)} {average(-14, 4)} {average(6, 3)} {average(0, 5)}" == "7/2 -7/2 2 0"
+expect average(7, 2).rounded_up() == 4 and average(-7, 2).rounded_up() == -3
+expect average(6, 2).rounded_up() == 3
+
+test "equal averages are equal fractions" (total: Int, count: u8, scale: u8) {
+  size = Int(count) + 1
+  factor = Int(scale) + 1
+  expect average(i128(total) * factor, size * factor) == average(total, size)
+}
+
+test "fractions that a float would confuse are told apart" {
+  most = i128(Int.max_value())
+  lower = average(most * 2 - 1, 2)
+  higher = average(most * 3 - 1, 3)
+  expect lower.is_less_than(higher) and not higher.is_less_than(lower)
+  expect not lower.is_less_than(lower)
+  expect higher.rounded_up() == Int.max_value()
+}

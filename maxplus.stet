@@ -5,7 +5,7 @@
 
 pub module
 
-part parts/times, parts/deadlines, parts/products, parts/powers, proofs/algebra
+part parts/times, parts/deadlines, parts/products, parts/powers, parts/cycles, proofs/algebra
 
 import ./fraction
 

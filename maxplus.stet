@@ -5,7 +5,13 @@
 
 pub module
 
-part parts/times, parts/deadlines, parts/products, parts/powers, parts/cycles, proofs/algebra
+part parts/times
+part parts/deadlines
+part parts/products
+part parts/powers
+part parts/cycles
+part proofs/algebra
+part proofs/karp
 
 import ./fraction
 

@@ -1,4 +1,3 @@
-import arrays
 import maxplus { Matrix }
 import ./helpers { Cells, Side, Small, least, matrix_of, most }
 
@@ -40,7 +39,9 @@ test "chaining distributes over overlays, and the identity changes nothing" (
   cells: [Cells; 3],
   side: Side,
 ) {
-  [a, b, c] = arrays.map(cells, numbers => matrix_of(numbers, side, side))
+  a = matrix_of(cells[0], side, side)
+  b = matrix_of(cells[1], side, side)
+  c = matrix_of(cells[2], side, side)
   expect a.then(b.overlay(c)) == a.then(b).overlay(a.then(c))
   expect a.then(Matrix.identity(side)) == a and Matrix.identity(side).then(a) == a
 }

@@ -15,6 +15,11 @@ Deadline is Shown {
   }
 }
 
+// Returns the time, or none if any time will do. That's the form in which `apply` takes a start.
+pub fn Deadline.time(self) -> Int? {
+  if self is :by(time) { time } else { none }
+}
+
 // Divides deadlines by the matrix. Given a deadline for each row's event, returns the latest start
 // of each column's event, which can serve as a deadline for the stage before. An event that no
 // deadline depends on can start at any time.

@@ -21,6 +21,13 @@ test "a start is only refused if the answer itself doesn't fit" {
   expect Matrix.from_rows([[least], [1]]).latest_starts([:by(most), :by(5)]) == [:by(4)]
 }
 
+test "the latest starts can be run forward again" {
+  matrix = Matrix.from_rows([[2, 5, none], [3, 3, none]])
+  starts = matrix.latest_starts([:by(10), :by(20)]).map(start => start.time())
+  expect starts == [8, 5, none]
+  expect matrix.apply(starts) == [10, 11]
+}
+
 test "a deadline reads as words" {
   expect "{Deadline.by(7)}, {Deadline.any_time}" == "by 7, at any time"
 }

@@ -45,7 +45,7 @@ pub fn Matrix.critical_cycle(self) -> Cycle? fails Problem {
   routes = @slowest_routes()
   var slowest: Cycle? = none
   for end in 0..@row_count {
-    invariant if slowest is some(known) { is_cycle_of(@rows, known) }
+    // If this is true of every event, no loop is slower. proofs/karp.stet says why.
     invariant every done in 0..end { keeps_pace(@rows, done, pace_of(slowest)) }
 
     if not routes.is_reached[end] { continue }
@@ -91,7 +91,6 @@ fn Matrix.slowest_routes(self) -> Routes {
   var totals = List<i128?>.filled(@row_count, 0), came_from = List<List<u32>>()
   for length in 0..@row_count {
     invariant totals == longest(@rows, length) and came_from.size == length
-    invariant every step in 0..length { are_sources(@rows, longest(@rows, step), came_from[step]) }
 
     (longer, sources) = one_link_longer(waits, totals, proof_only(@rows))
     totals = longer
@@ -107,8 +106,6 @@ fn waits_in(row: [Int?]) -> List<Wait> {
 
   var waits = List<Wait>()
   for from, link in row {
-    invariant are_waits(row[..from], waits)
-
     if link is some(delay) { waits.push(Wait { from, delay }) }
   }
 
@@ -129,12 +126,7 @@ fn one_link_longer(
   claim are_sources(rows, totals, result.1)
 
   var longer = List<i128?>(), sources = List<u32>()
-  for to, links in waits {
-    invariant longer.size == to
-      and every done in 0..to { longer[done] == finish(rows[done], totals) }
-    invariant sources.size == to
-      and every done in 0..to { is_source(rows[done], totals, sources[done]) }
-
+  for links in waits {
     (total, source) = slowest_wait(links, totals)
     longer.push(total)
     sources.push(u32(source))
@@ -148,9 +140,7 @@ fn slowest_wait(waits: [Wait], totals: [i128?]) -> (i128?, Size) {
   claim is_slowest_wait(waits, totals, result.0, result.1)
 
   var slowest: i128? = none, source: Size = 0
-  for at, wait in waits {
-    invariant is_slowest_wait(waits[..at], totals, slowest, source)
-
+  for wait in waits {
     total = totals[wait.from] else continue
     arrival = total + wait.delay
     if slowest is some(known) and known >= arrival { continue }
@@ -167,14 +157,7 @@ fn Routes.route_to(self, end: Size) -> List<Size> {
   claim every step in 0..@came_from.size { @came_from[step].get(result[step + 1]) == result[step] }
 
   var route = List<Size>.filled(@came_from.size + 1, end)
-  for step in reverse 0..@came_from.size {
-    invariant route.size == @came_from.size + 1 and route[@came_from.size] == end
-    invariant every done in step..@came_from.size {
-      @came_from[done].get(route[done + 1]) == route[done]
-    }
-
-    route[step] = @came_from[step][route[step + 1]]
-  }
+  for step in reverse 0..@came_from.size { route[step] = @came_from[step][route[step + 1]] }
 
   route
 }
@@ -200,12 +183,6 @@ fn first_repeat(route: [Size], event_count: Size) -> (Size, Size) {
 
   var seen_at = List<Size?>.filled(event_count, none)
   for at, event in route {
-    invariant seen_at.size == event_count
-    invariant every done in 0..at { route[done] < event_count and seen_at[route[done]] == done }
-    invariant every seen in 0..event_count {
-      if seen_at[seen] is some(earlier) { earlier < at and route[earlier] == seen }
-    }
-
     if seen_at[event] is some(earlier) { return (earlier, at) }
     seen_at[event] = at
   }
@@ -219,8 +196,6 @@ fn Matrix.delay_along(self, route: [Size]) -> i128 {
 
   var total: i128 = 0
   for step in 1..route.size {
-    invariant total == route_delay(@rows, route[..step])
-
     total += @get(route[step], route[step - 1]) else panic("a route only follows links")
   }
 

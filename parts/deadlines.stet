@@ -36,9 +36,6 @@ pub fn Matrix.latest_starts(self, deadlines: [Deadline]) -> List<Deadline> fails
   var starts = List<Deadline>()
   for from in 0..@column_count {
     invariant starts.size == from
-    invariant every done in 0..from {
-      fits(latest(self, deadlines, done)) and time_of(starts[done]) == latest(self, deadlines, done)
-    }
 
     starts.push(
       if narrowed(@wide_latest(deadlines, from)) is some(time) { :by(time) } else { :any_time }

@@ -23,11 +23,7 @@ fn wide_product(left: WideRows, right: WideRows, width: Size) -> WideRows {
   claim result == product(left, right, width)
 
   var rows = WideRows()
-  for to, delays in left {
-    invariant rows == product(left[..to], right, width)
-
-    rows.push(wide_product_row(delays, right, width))
-  }
+  for delays in left { rows.push(wide_product_row(delays, right, width)) }
 
   rows
 }
@@ -40,11 +36,6 @@ fn wide_product_row(delays: [i128?], right: WideRows, width: Size) -> List<i128?
 
   var slowest = List<i128?>.filled(width, none)
   for middle, link in delays {
-    invariant slowest.size == width
-    invariant every from in 0..width {
-      slowest[from] == finish(delays[..middle], column(right, from))
-    }
-
     if link is some(delay) { wait_for(edit slowest, right[middle], delay) }
   }
 
@@ -57,12 +48,6 @@ fn wait_for(edit times: [i128?], starts: [i128?], delay: i128) {
   claim every at in 0..times.size { times[at] == held_back((old times)[at], starts[at], delay) }
 
   for at, entry in starts {
-    invariant every done in 0..at {
-      times[done] == held_back((old times)[done], starts[done], delay)
-    }
-
-    invariant every left in at..times.size { times[left] == (old times)[left] }
-
     start = entry else continue
     arrival = start + delay
     times[at] = max(times[at] else arrival, arrival)

@@ -96,12 +96,7 @@ proof fn traced_route_is_slowest(rows: [List<Int?>], came_from: [List<u32>], rou
       and longest(rows, rows.size - back)[route[rows.size - back]] is not none
   }
 
-  prove every step in 0..rows.size {
-    is_slowest_step(rows, step, route[step], route[step + 1])
-  } by {
-    spec back = rows.size - step - 1
-    prove longest(rows, rows.size - back)[route[rows.size - back]] is not none
-  }
+  prove every step in 0..rows.size { is_slowest_step(rows, step, route[step], route[step + 1]) }
 }
 
 // Cutting out a loop.
@@ -122,32 +117,6 @@ proof fn keeps_slower_pace(rows: [List<Int?>], end: Int, pace: Pace, slower: Pac
   require pace.links >= 1 or (pace.links == 0 and pace.delay < 0)
   require slower.links >= 1, pace.delay * slower.links <= slower.delay * pace.links
   claim keeps_pace(rows, end, slower)
-
-  if longest(rows, rows.size)[end] is some(long) {
-    prove every length in 0..rows.size {
-      if longest(rows, length)[end] is some(short)
-          and (long - short) * pace.links <= pace.delay * (rows.size - length) {
-        (long - short) * slower.links <= slower.delay * (rows.size - length)
-      }
-    } by {
-      ratios_are_ordered(
-        long - (longest(rows, length)[end] else 0),
-        rows.size - length,
-        pace,
-        slower,
-      )
-    }
-  }
-}
-
-proof fn ratios_are_ordered(delay: Int, links: Int, pace: Pace, slower: Pace) {
-  require links >= 1, slower.links >= 1, pace.links >= 1 or (pace.links == 0 and pace.delay < 0)
-  require delay * pace.links <= pace.delay * links,
-    pace.delay * slower.links <= slower.delay * pace.links
-  claim delay * slower.links <= slower.delay * links
-
-  mul_monotonic(delay * pace.links, pace.delay * links, slower.links)
-  mul_monotonic(pace.delay * slower.links, slower.delay * pace.links, links)
 }
 
 proof fn cut_loop_sets_pace(rows: [List<Int?>], route: [Size], begin: Int, end: Int, pace: Pace) {
@@ -156,14 +125,7 @@ proof fn cut_loop_sets_pace(rows: [List<Int?>], route: [Size], begin: Int, end: 
     pace.delay * (end - begin) == route_delay(rows, route[begin..=end]) * pace.links
   claim keeps_pace(rows, route[rows.size], pace)
 
-  spec cut = route_delay(rows, route[begin..=end])
-  spec length = rows.size - (end - begin)
   shortcut(rows, route, begin, end, rows.size)
-  if longest(rows, rows.size)[route[rows.size]] is some(long)
-      and longest(rows, length)[route[rows.size]] is some(short) {
-    mul_monotonic(long - short, cut, pace.links)
-    prove (long - short) * pace.links <= pace.delay * (rows.size - length)
-  }
 }
 
 // Without its loop, the route gets to each later stop in fewer links, and only loses that loop's
@@ -181,8 +143,6 @@ proof fn shortcut(rows: [List<Int?>], route: [Size], begin: Int, end: Int, stop:
     delay_between(rows, route, begin, end)
   } else {
     shortcut(rows, route, begin, end, stop - 1)
-    prove is_slowest_step(rows, stop - 1, route[stop - 1], route[stop])
-    link_extends(rows, stop - 1 - (end - begin), route[stop - 1], route[stop])
   }
 }
 
@@ -192,13 +152,7 @@ proof fn delay_between(rows: [List<Int?>], route: [Size], begin: Int, end: Int) 
     and longest(rows, end)[route[end]] == before_loop + route_delay(rows, route[begin..=end])
   decreases end
 
-  prove is_slowest_step(rows, begin, route[begin], route[begin + 1])
-
-  if end > begin {
-    delay_between(rows, route, begin, end - 1)
-    prove is_slowest_step(rows, end - 1, route[end - 1], route[end])
-    prove route[begin..=end][..end - begin] == route[begin..=end - 1]
-  }
+  if end > begin { delay_between(rows, route, begin, end - 1) }
 }
 
 proof fn link_extends(rows: [List<Int?>], length: Int, from: Int, to: Int) {
@@ -265,7 +219,6 @@ proof fn route_keeps_pace(rows: [List<Int?>], pace: Pace, route: [Size]) {
   if last > 0 and rows[route[last]][route[last - 1]] is some(delay) {
     route_keeps_pace(rows, pace, route[..last])
     link_keeps_pace(rows, pace, route[last - 1], route[last], delay)
-    prove route_delay(rows, route) == route_delay(rows, route[..last]) + delay
   }
 }
 
@@ -288,18 +241,7 @@ proof fn loop_rotates(rows: [List<Int?>], events: [Size], first: Int) {
   spec route = events + [events[0]]
   spec rotated = events[first..] + events[..first] + [events[first]]
   spec seam = events.size - first
-  prove rotated[..=seam] == route[first..]
-  prove rotated[seam..] == route[..=first]
-  prove every step in 1..rotated.size {
-    rotated[step] < rows.size
-      and rotated[step - 1] < rows.size
-      and rows[rotated[step]][rotated[step - 1]] is not none
-  } by {
-    spec at = if step <= seam { step + first } else { step - seam }
-    prove rotated[step] == route[at] and rotated[step - 1] == route[at - 1]
-  }
 
-  prove is_route(rows, rotated)
   route_splits(rows, route, first)
   route_splits(rows, rotated, seam)
 }

@@ -12,3 +12,9 @@
 5. An absent link never acts as a delay of zero, or of any other length.
 6. Each event waits for the slowest thing before it, whether I apply, chain, overlay or repeat matrices.
 7. I never get a rounded or wrapped number. An answer is only refused as too large if it really doesn't fit.
+
+## Other rules
+- A reported loop is listed in the order that it runs, beginning with its lowest-numbered event.
+- If several loops tie for slowest, one of them is reported, and it's always the same one for the same matrix.
+- `from_rows([])` has no rows and no columns. `unlinked(0, n)` makes a matrix with columns but no rows.
+- A power of 0 is the identity. A negative power is the caller's mistake, and panics.

@@ -39,7 +39,7 @@ station 0 by 47
 station 1 by 49
 9/2 minutes a round, set by the loop [0, 1]
 ```
-demo/main.stet is a longer example, about a bakery. Run it with `stet run demo/main.stet`.
+demo/main.stet is a longer example, about a bakery. Build it with `stet build demo/main.stet -o tmp/demo`, and run `tmp/demo`.
 
 ## The calls
 Events are numbered from 0. **The entry in row `to` and column `from` is the delay from `from` to `to`,** as in the textbooks' x(k+1) = A ⊗ x(k). Delays and times are Ints in a unit of your choice, and may be negative. An absent link is `none`, which is not a delay of 0. A stage with different numbers of inputs and outputs is a matrix that isn't square.

@@ -45,3 +45,11 @@ test "only matrices of one shape can be overlaid" {
   expect Matrix.unlinked(2, 3).overlay(Matrix.unlinked(1, 3)) fails :size_mismatch(2, 1)
   expect Matrix.unlinked(2, 3).overlay(Matrix.unlinked(2, 4)) fails :size_mismatch(3, 4)
 }
+
+test "a problem says what's wrong" {
+  expect "{Problem.uneven_row(2)}" == "row 2 isn't as long as row 0"
+  expect "{Problem.unknown_event(-1)}" == "there's no event -1"
+  expect "{Problem.size_mismatch(2, 3)}" == "expected a size of 2, but found 3"
+  expect "{Problem.not_square}" == "only a square matrix can be repeated"
+  expect "{Problem.overflow}" == "the answer doesn't fit in an Int"
+}

@@ -1,9 +1,12 @@
 // The exact average of some delays.
 
+part proofs/lowest_terms
+
 // It's kept in lowest terms, so == compares values. The numerator is an i128 because the delays
 // around a loop may add up to more than an Int holds.
 pub type Fraction { pub readonly numerator: i128, pub readonly denominator: Size }
   where denominator >= 1
+  claim is_in_lowest_terms(@numerator, @denominator)
 
 Fraction is Equal
 
@@ -19,10 +22,13 @@ pub fn average(total: i128, count: Size) -> Fraction {
 
   common = Int(total % count).gcd(count)
   proof cancels(total, count, common)
+  proof nothing_else_cancels(total, count, common)
   Fraction { numerator: total / common, denominator: count / common }
 }
 
 pub fn Fraction.is_less_than(self, other: Fraction) -> Bool {
+  claim result == (@numerator * other.denominator < other.numerator * @denominator)
+
   @numerator * other.denominator < other.numerator * @denominator
 }
 
@@ -33,11 +39,16 @@ pub fn Fraction.rounded_up(self) -> Int {
   Int(-(-@numerator).floor_div(@denominator))
 }
 
-proof fn cancels(total: Int, count: Int, common: Int) {
-  require count >= 1, common >= 1, count % common == 0, total % count % common == 0
-  claim total / common * count == total * (count / common)
+// Two fractions are == exactly when they're the same number.
+pub proof fn equal_means_same_value(a: Fraction, b: Fraction) {
+  claim (a == b) == (a.numerator * b.denominator == b.numerator * a.denominator)
 
-  spec quotient = total / count * (count / common) + total % count / common
-  prove total == quotient * common
-  prove total / common == quotient
+  if a.numerator * b.denominator == b.numerator * a.denominator {
+    no_smaller_denominator(a.numerator, a.denominator, b.numerator, b.denominator)
+    no_smaller_denominator(b.numerator, b.denominator, a.numerator, a.denominator)
+  }
+}
+
+spec fn is_in_lowest_terms(numerator: Int, denominator: Int) -> Bool {
+  every factor in 2..=denominator { numerator % factor != 0 or denominator % factor != 0 }
 }

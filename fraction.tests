@@ -16,3 +16,16 @@ test "fractions that a float would confuse are told apart" {
   expect not lower.is_less_than(lower)
   expect higher.rounded_up() == Int.max_value()
 }
+
+test "small averages are == exactly when they have the same value, and < when theirs is lower" {
+  for a in -12..=12 {
+    for b in 1..=12 {
+      for c in -12..=12 {
+        for d in 1..=12 {
+          expect (average(a, b) == average(c, d)) == (a * d == c * b)
+          expect average(a, b).is_less_than(average(c, d)) == (a * d < c * b)
+        }
+      }
+    }
+  }
+}

@@ -1,0 +1,64 @@
+// Why `average` gives lowest terms, and why a number has only one such form.
+
+part of fraction
+
+proof fn cancels(total: Int, count: Int, common: Int) {
+  require count >= 1, common >= 1, count % common == 0, total % count % common == 0
+  claim total / common * common == total
+  claim total / common * count == total * (count / common)
+
+  spec quotient = total / count * (count / common) + total % count / common
+  prove total == quotient * common
+  prove total / common == quotient
+}
+
+// A factor that was left would make a common divisor that's greater than the greatest.
+proof fn nothing_else_cancels(total: Int, count: Int, common: Int) {
+  require count >= 1, common >= 1, count % common == 0, total % count % common == 0
+  require every divisor in 1..=count {
+    if total % count % divisor == 0 and count % divisor == 0 { common % divisor == 0 }
+  }
+
+  claim is_in_lowest_terms(total / common, count / common)
+
+  cancels(total, count, common)
+  prove every factor in 2..=count / common {
+    total / common % factor != 0 or count / common % factor != 0
+  } by {
+    if total / common % factor == 0 and count / common % factor == 0 {
+      spec divisor = common * factor
+      spec top = total / common / factor
+      spec bottom = count / common / factor
+      prove total == top * divisor
+      prove count == bottom * divisor
+      prove total % count == (top - total / count * bottom) * divisor
+      multiple_divides(count, bottom, divisor)
+      multiple_divides(total % count, top - total / count * bottom, divisor)
+      prove common < divisor <= count
+      prove common % divisor == 0
+    }
+  }
+}
+
+// This is Euclid's algorithm. If c/d is a/b with a smaller denominator, then either d divides b,
+// and the quotient cancels, or the remainder is a smaller denominator still.
+proof fn no_smaller_denominator(a: Int, b: Int, c: Int, d: Int) {
+  require b >= 1, d >= 1, a * d == c * b, is_in_lowest_terms(a, b)
+  claim b <= d
+  decreases d
+
+  spec quotient = b / d
+  if d < b and b % d == 0 {
+    prove b == d * quotient
+    prove a == c * quotient
+    multiple_divides(a, c, quotient)
+    multiple_divides(b, d, quotient)
+  } else if d < b {
+    no_smaller_denominator(a, b, a - c * quotient, b % d)
+  }
+}
+
+proof fn multiple_divides(multiple: Int, times: Int, divisor: Int) {
+  require divisor >= 1, multiple == times * divisor
+  claim multiple % divisor == 0
+}

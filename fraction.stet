@@ -1,12 +1,15 @@
 // The exact average of some delays.
 
-part proofs/lowest_terms
+must not panic
+
+part proofs/fractions
 
 // It's kept in lowest terms, so == compares values. The numerator is an i128 because the delays
 // around a loop may add up to more than an Int holds.
 pub type Fraction { pub readonly numerator: i128, pub readonly denominator: Size }
   where denominator >= 1
   claim is_in_lowest_terms(@numerator, @denominator)
+  claim is_sum_of_ints(@numerator, @denominator)
 
 Fraction is Equal
 
@@ -18,6 +21,7 @@ Fraction is Shown {
 
 pub fn average(total: i128, count: Size) -> Fraction {
   require count >= 1
+  proved require is_sum_of_ints(total, count)
   claim result.numerator * count == total * result.denominator
 
   common = Int(total % count).gcd(count)
@@ -29,7 +33,17 @@ pub fn average(total: i128, count: Size) -> Fraction {
 pub fn Fraction.is_less_than(self, other: Fraction) -> Bool {
   claim result == (@numerator * other.denominator < other.numerator * @denominator)
 
-  @numerator * other.denominator < other.numerator * @denominator
+  // Those products may not fit in an i128, so only what's left over from the whole parts is
+  // multiplied.
+  whole = @numerator.floor_div(@denominator)
+  other_whole = other.numerator.floor_div(other.denominator)
+  proof whole_parts_decide(self, other, whole, other_whole)
+  proof whole_parts_decide(other, self, other_whole, whole)
+  if whole != other_whole { return whole < other_whole }
+
+  rest = @numerator.floor_mod(@denominator)
+  other_rest = other.numerator.floor_mod(other.denominator)
+  rest * other.denominator < other_rest * @denominator
 }
 
 // Returns the least whole number that isn't below this one. An average of Ints always has one.
@@ -51,4 +65,9 @@ pub proof fn equal_means_same_value(a: Fraction, b: Fraction) {
 
 spec fn is_in_lowest_terms(numerator: Int, denominator: Int) -> Bool {
   every factor in 2..=denominator { numerator % factor != 0 or denominator % factor != 0 }
+}
+
+// The total is in the range that this many Ints can add up to.
+pub spec fn is_sum_of_ints(total: Int, count: Int) -> Bool {
+  Int.min_value() * count <= total <= Int.max_value() * count
 }

@@ -29,3 +29,12 @@ test "small averages are == exactly when they have the same value, and < when th
     }
   }
 }
+
+test "the largest fractions can be compared and rounded" {
+  count = Size.largest()
+  whole = each(Int.max_value(), Int.min_value() + 1)
+  lower = average(i128(whole) * (count - 1) - 1, count - 1)
+  higher = average(i128(whole) * count - 1, count)
+  expect lower.is_less_than(higher) and not higher.is_less_than(lower)
+  expect lower.rounded_up() == whole and higher.rounded_up() == whole
+}

@@ -13,7 +13,7 @@ part parts/cycles
 part proofs/algebra
 part proofs/karp
 
-import ./fraction
+import ./fraction { is_sum_of_ints }
 
 pub type Fraction = fraction.Fraction
 

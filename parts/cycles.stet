@@ -192,7 +192,7 @@ fn first_repeat(route: [Size], event_count: Size) -> (Size, Size) {
 
 fn Matrix.delay_along(self, route: [Size]) -> i128 {
   proved require is_route(@rows, route)
-  claim result == route_delay(@rows, route)
+  claim result == route_delay(@rows, route) and is_sum_of_ints(result, route.size - 1)
 
   var total: i128 = 0
   for step in 1..route.size {

@@ -1,4 +1,4 @@
-// Why `average` gives lowest terms, and why a number has only one such form.
+// Why `average` gives lowest terms, why a number has only one such form, and how fractions compare.
 
 part of fraction
 
@@ -61,4 +61,15 @@ proof fn no_smaller_denominator(a: Int, b: Int, c: Int, d: Int) {
 proof fn multiple_divides(multiple: Int, times: Int, divisor: Int) {
   require divisor >= 1, multiple == times * divisor
   claim multiple % divisor == 0
+}
+
+proof fn whole_parts_decide(a: Fraction, b: Fraction, a_whole: Int, b_whole: Int) {
+  require a.numerator < (a_whole + 1) * a.denominator, b_whole * b.denominator <= b.numerator
+  claim if a_whole < b_whole { a.numerator * b.denominator < b.numerator * a.denominator }
+
+  if a_whole < b_whole {
+    mul_monotonic(a_whole + 1, b_whole, a.denominator)
+    mul_monotonic(a.numerator + 1, b_whole * a.denominator, b.denominator)
+    mul_monotonic(b_whole * b.denominator, b.numerator, a.denominator)
+  }
 }

@@ -11,6 +11,7 @@ part parts/products
 part parts/powers
 part parts/cycles
 part proofs/algebra
+part proofs/bounds
 part proofs/karp
 
 import ./fraction { is_sum_of_ints }

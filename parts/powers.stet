@@ -16,23 +16,30 @@ pub fn Matrix.power(self, rounds: Rounds) -> Matrix fails Problem {
   Matrix.from_wide(wide_power(@widened(), rounds), @column_count)
 }
 
-// A route has fewer than 2^63 links of at most 2^63 each, so its delay always fits in an i128.
+// Goes through the bits of `rounds` from the top. Each doubles the rounds done, and a 1 adds one.
 fn wide_power(rows: WideRows, rounds: Int) -> WideRows {
   require rounds >= 1
-  proved require has_width(rows, rows.size)
+  proved require has_width(rows, rows.size) and all_fit(rows)
   claim result == repeated(rows, rounds)
-  decreases rounds
+  claim never panics
 
-  if rounds == 1 { return copy rows }
+  var power = copy rows
+  for bit in reverse 0..63 {
+    invariant power == repeated(rows, max(rounds >> bit, 1))
 
-  // allow(deep-input): every second call halves `rounds`, so there are at most 126.
-  if rounds % 2 == 1 {
-    return wide_product(rows, wide_power(rows, rounds - 1), rows.size)
+    done = rounds >> (bit + 1)
+    if done == 0 { continue }
+
+    proof powers_have_room(rows, done)
+    proof rounds_add_up(rows, done, done)
+    power = wide_product(power, power, rows.size)
+    if (rounds >> bit) % 2 == 1 {
+      proof powers_have_room(rows, 2 * done)
+      power = wide_product(rows, power, rows.size)
+    }
   }
 
-  half = wide_power(rows, rounds / 2)
-  proof rounds_add_up(rows, rounds / 2, rounds / 2)
-  wide_product(half, half, rows.size)
+  power
 }
 
 // A power, worked out one round at a time.

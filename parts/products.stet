@@ -20,6 +20,7 @@ pub fn Matrix.then(self, next: Matrix) -> Matrix fails Problem {
 
 fn wide_product(left: WideRows, right: WideRows, width: Size) -> WideRows {
   proved require has_width(left, right.size) and has_width(right, width)
+  proved require (every row in left { has_room(row) }) and every row in right { has_room(row) }
   claim result == product(left, right, width)
 
   var rows = WideRows()
@@ -31,6 +32,7 @@ fn wide_product(left: WideRows, right: WideRows, width: Size) -> WideRows {
 // This goes through `right` a row at a time, so that an absent link skips a whole row.
 fn wide_product_row(delays: [i128?], right: WideRows, width: Size) -> List<i128?> {
   proved require delays.size == right.size and has_width(right, width)
+  proved require has_room(delays) and every row in right { has_room(row) }
   claim result.size == width
   claim every from in 0..width { result[from] == finish(delays, column(right, from)) }
 
@@ -45,6 +47,7 @@ fn wide_product_row(delays: [i128?], right: WideRows, width: Size) -> List<i128?
 // Holds each time back until `delay` after the matching start.
 fn wait_for(edit times: [i128?], starts: [i128?], delay: i128) {
   require times.size == starts.size
+  proved require has_room(starts) and is_addable(delay)
   claim every at in 0..times.size { times[at] == held_back((old times)[at], starts[at], delay) }
 
   for at, entry in starts {

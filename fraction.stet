@@ -1,7 +1,5 @@
 // The exact average of some delays.
 
-must not panic
-
 part proofs/fractions
 
 // It's kept in lowest terms, so == compares values. The numerator is an i128 because the delays

@@ -5,6 +5,9 @@
 
 pub module
 
+must not panic
+must terminate
+
 part parts/times
 part parts/deadlines
 part parts/products
@@ -55,6 +58,7 @@ pub fn Matrix.unlinked(row_count: Size, column_count: Size) -> Matrix {
     every from in 0..column_count { result.get(to, from) is none }
   }
 
+  // allow(slow-guard): testing each row's size costs less than making the row.
   Matrix {
     row_count,
     column_count,

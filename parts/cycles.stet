@@ -19,7 +19,7 @@ type Routes {
   is_reached: List<Bool>,
 
   // The slowest route of `k + 1` links to `event` comes by way of `came_from[k][event]`.
-  came_from: List<List<u32>>,
+  came_from: List<List<Size>>,
 }
 
 // Returns the long-run time per round and a loop that sets it, or none if there's no loop.
@@ -88,10 +88,11 @@ fn Matrix.slowest_routes(self) -> Routes {
   }
 
   waits = @rows.map(waits_in)
-  var totals = List<i128?>.filled(@row_count, 0), came_from = List<List<u32>>()
+  var totals = List<i128?>.filled(@row_count, 0), came_from = List<List<Size>>()
   for length in 0..@row_count {
     invariant totals == longest(@rows, length) and came_from.size == length
 
+    proof longest_has_room(@rows, length)
     (longer, sources) = one_link_longer(waits, totals, proof_only(@rows))
     totals = longer
     came_from.push(sources)
@@ -118,18 +119,20 @@ fn one_link_longer(
   waits: [List<Wait>],
   totals: [i128?],
   rows: ProofOnly<List<List<Int?>>>,
-) -> (List<i128?>, List<u32>) {
+) -> (List<i128?>, List<Size>) {
   proved require waits.size == rows.size and totals.size == rows.size and has_width(rows, rows.size)
   proved require every to in 0..rows.size { are_waits(rows[to], waits[to]) }
+  proved require has_room(totals)
   claim result.0.size == rows.size
     and every to in 0..rows.size { result.0[to] == finish(rows[to], totals) }
   claim are_sources(rows, totals, result.1)
 
-  var longer = List<i128?>(), sources = List<u32>()
+  var longer = List<i128?>(), sources = List<Size>()
+  sources.reserve(waits.size)
   for links in waits {
     (total, source) = slowest_wait(links, totals)
     longer.push(total)
-    sources.push(u32(source))
+    sources.push(source)
   }
 
   (longer, sources)
@@ -137,6 +140,7 @@ fn one_link_longer(
 
 fn slowest_wait(waits: [Wait], totals: [i128?]) -> (i128?, Size) {
   proved require every wait in waits { wait.from < totals.size }
+  proved require has_room(totals)
   claim is_slowest_wait(waits, totals, result.0, result.1)
 
   var slowest: i128? = none, source: Size = 0
@@ -153,6 +157,11 @@ fn slowest_wait(waits: [Wait], totals: [i128?]) -> (i128?, Size) {
 
 // Returns the events along the slowest route to `end`, from first to last.
 fn Routes.route_to(self, end: Size) -> List<Size> {
+  proved require end < @came_from.size
+  proved require every sources in @came_from {
+    sources.size == @came_from.size and every source in sources { source < @came_from.size }
+  }
+
   claim result.size == @came_from.size + 1 and result[@came_from.size] == end
   claim every step in 0..@came_from.size { @came_from[step].get(result[step + 1]) == result[step] }
 
@@ -178,6 +187,7 @@ fn Matrix.cycle_in(self, route: [Size]) -> Cycle {
 
 // Returns both positions of the first event that a route comes back to.
 fn first_repeat(route: [Size], event_count: Size) -> (Size, Size) {
+  proved require route.size > event_count and every event in route { event < event_count }
   claim result.0 < result.1 < route.size and route[result.0] == route[result.1]
   claim has_no_repeats(route[..result.1])
 
@@ -187,6 +197,7 @@ fn first_repeat(route: [Size], event_count: Size) -> (Size, Size) {
     seen_at[event] = at
   }
 
+  proof pigeonhole_in_range(route, event => event, 0, event_count)
   panic("a route with more stops than there are events repeats one")
 }
 

@@ -21,7 +21,6 @@ fn wide_power(rows: WideRows, rounds: Int) -> WideRows {
   require rounds >= 1
   proved require has_width(rows, rows.size) and all_fit(rows)
   claim result == repeated(rows, rounds)
-  claim never panics
 
   var power = copy rows
   for bit in reverse 0..63 {

@@ -68,6 +68,7 @@ fn Matrix.from_wide(wide: WideRows, column_count: Size) -> Matrix fails Problem 
   claim succeeds == all_fit(wide)
   claim if succeeds { result.rows == wide and result.column_count == column_count }
 
+  // allow(slow-guard): testing each row's size costs less than making the row.
   Matrix { row_count: wide.size, column_count, rows: wide.map(row => row.map(narrowed)) }
 }
 

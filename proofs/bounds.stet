@@ -41,6 +41,21 @@ proof fn powers_are_sums(rows: [List<Int?>], rounds: Int) {
   }
 }
 
+proof fn longest_has_room(rows: [List<Int?>], length: Int) {
+  require has_width(rows, rows.size), all_fit(rows), 0 <= length <= Int.max_value()
+  claim are_sums_of_ints(longest(rows, length), length) and has_room(longest(rows, length))
+  decreases length
+
+  if length > 0 {
+    longest_has_room(rows, length - 1)
+    prove every to in 0..rows.size {
+      if longest(rows, length)[to] is some(total) { is_sum_of_ints(total, length) }
+    } by {
+      finish_adds_an_int(rows[to], longest(rows, length - 1), length - 1)
+    }
+  }
+}
+
 proof fn finish_adds_an_int(delays: [Int?], starts: [Int?], count: Int) {
   require delays.size == starts.size, are_sums_of_ints(starts, count)
   require every delay in delays { fits(delay) }

@@ -61,7 +61,7 @@ spec fn is_source(row: [Int?], totals: [Int?], source: Int) -> Bool {
     }
 }
 
-spec fn are_sources(rows: [List<Int?>], totals: [Int?], sources: [u32]) -> Bool {
+spec fn are_sources(rows: [List<Int?>], totals: [Int?], sources: [Size]) -> Bool {
   sources.size == rows.size
     and every to in 0..rows.size { is_source(rows[to], totals, sources[to]) }
 }
@@ -84,7 +84,7 @@ spec fn is_slowest_step(rows: [List<Int?>], step: Int, from: Int, to: Int) -> Bo
     and longest(rows, step + 1)[to] == total + delay
 }
 
-proof fn traced_route_is_slowest(rows: [List<Int?>], came_from: [List<u32>], route: [Size]) {
+proof fn traced_route_is_slowest(rows: [List<Int?>], came_from: [List<Size>], route: [Size]) {
   require has_width(rows, rows.size), came_from.size == rows.size, route.size == rows.size + 1
   require every step in 0..rows.size { are_sources(rows, longest(rows, step), came_from[step]) }
   require every step in 0..rows.size { came_from[step].get(route[step + 1]) == route[step] }

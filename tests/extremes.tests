@@ -1,6 +1,6 @@
-// The claims are about calls that return, so this looks for one that doesn't.
+// The proofs let a call demand things of its caller, so this checks that none demands too much.
 
-import maxplus { Deadline, Matrix, Rounds }
+import maxplus { Deadline, Link, Matrix, Rounds }
 import ./helpers { Side }
 
 test "any numbers give an answer or an overflow, and never a panic" (
@@ -20,4 +20,19 @@ test "any numbers give an answer or an overflow, and never a panic" (
   delays = matrix.to_rows().flat_map(row => row.filter_map(link => link))
   expect delays.any(delay => delay <= cycle.time.rounded_up())
   expect delays.any(delay => delay >= cycle.time.rounded_up())
+}
+
+test "every call answers for a ring of any size up to 100" {
+  for size in 1..=100 {
+    links = List.filled_by(size, from => Link { from, to: (from + 1) % size, delay: 3 })
+    ring = Matrix.from_links(size, links)
+    expect Matrix.from_rows(ring.to_rows()) == ring.overlay(Matrix.unlinked(size, size))
+    expect ring.apply(List<Int?>.filled(size, 1)) == List<Int?>.filled(size, 4)
+    expect ring.latest_starts(List.filled(size, Deadline.by(4)))
+      == List.filled(size, Deadline.by(1))
+    expect ring.power(3) == ring.then(ring).then(ring)
+    expect ring.critical_cycle() is some(cycle)
+      and "{cycle.time}" == "3"
+      and cycle.events.size == size
+  }
 }

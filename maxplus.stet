@@ -13,9 +13,11 @@ part parts/deadlines
 part parts/products
 part parts/powers
 part parts/cycles
+part parts/long_run
 part proofs/algebra
 part proofs/bounds
 part proofs/karp
+part proofs/growth
 
 import ./fraction { is_sum_of_ints }
 

@@ -40,6 +40,11 @@ pub fn Matrix.critical_cycle(self) -> Cycle? fails Problem {
     }
   }
 
+  // This is what the claims in parts/long_run.stet follow from.
+  claim if succeeds {
+    every end in 0..@row_count { keeps_pace(@rows, end, pace_of(result)) }
+  }
+
   if @row_count != @column_count { fail :not_square }
 
   routes = @slowest_routes()

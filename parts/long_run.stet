@@ -41,6 +41,40 @@ pub proof fn no_event_falls_behind(
   }
 }
 
+// If every event on the reported loop starts at `first_start` or later, then they all happen in
+// every round, and never before first_start + rounds * cycle time - leeway. One of them needs no
+// leeway.
+pub proof fn the_loop_never_gets_ahead(
+  matrix: Matrix,
+  starts: [Int?],
+  rounds: Rounds,
+  first_start: Int,
+  longest_delay: Int,
+) {
+  require every row in matrix.rows { none_above(row, longest_delay) }
+  claim if matrix.critical_cycle() returns some(cycle)
+      and matrix.power(rounds) returns all_rounds
+      and all_rounds.apply(starts) returns finishes
+      and all_start_from(starts, cycle.events, first_start) {
+    (every event in cycle.events {
+      finishes[event] is some(time)
+        and (time - first_start) * cycle.time.denominator
+          >= rounds * cycle.time.numerator - leeway(matrix.row_count, longest_delay, pace_of(cycle))
+    })
+      and any event in cycle.events {
+        finishes[event] is some(time)
+          and (time - first_start) * cycle.time.denominator >= rounds * cycle.time.numerator
+      }
+  }
+
+  if matrix.critical_cycle() returns some(cycle)
+      and starts.size == matrix.row_count
+      and all_start_from(starts, cycle.events, first_start) {
+    power_goes_round_by_round(matrix.rows, starts, rounds)
+    loop_stays_on_pace(matrix.rows, cycle, starts, first_start, longest_delay, rounds)
+  }
+}
+
 // Without a loop there's no long run. With n events, nothing happens in round n or after it.
 pub proof fn without_a_loop_it_stops(matrix: Matrix, starts: [Int?], rounds: Rounds) {
   require rounds >= matrix.row_count
@@ -63,6 +97,12 @@ pub proof fn without_a_loop_it_stops(matrix: Matrix, starts: [Int?], rounds: Rou
 // With n events, the leeway is (n - 1) * (longest delay - cycle time).
 spec fn leeway(event_count: Int, longest_delay: Int, pace: Pace) -> Int {
   (event_count - 1) * (longest_delay * pace.links - pace.delay)
+}
+
+spec fn all_start_from(starts: [Int?], events: [Size], first_start: Int) -> Bool {
+  every event in events {
+    event < starts.size and starts[event] is some(start) and start >= first_start
+  }
 }
 
 spec fn none_above(times: [Int?], limit: Int) -> Bool {

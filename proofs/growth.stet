@@ -1,7 +1,9 @@
 // Why times grow by the cycle time in each round.
 //
 // proofs/karp.stet gives each event a `lag` that no link can add to by more than the pace allows.
-// So by induction on the rounds, no event is ever behind the pace by more than its lag.
+// So by induction on the rounds, no event is ever behind the pace by more than its lag. Around the
+// reported loop the lags cancel, so each of its links adds all that it may, and the loop can't
+// gain.
 
 part of maxplus
 
@@ -71,6 +73,121 @@ proof fn stays_within_lag(
       if rows[event][from] is some(delay) { link_keeps_pace(rows, pace, from, event, delay) }
     }
   }
+}
+
+// The reported loop can't gain on the pace.
+
+proof fn loop_stays_on_pace(
+  rows: [List<Int?>],
+  cycle: Cycle,
+  starts: [Int?],
+  first_start: Int,
+  longest_delay: Int,
+  rounds: Int,
+) {
+  spec pace = pace_of(cycle)
+
+  require is_cycle_of(rows, cycle), every end in 0..rows.size { keeps_pace(rows, end, pace) }
+  require rounds >= 0, starts.size == rows.size, all_start_from(starts, cycle.events, first_start)
+  require every row in rows { none_above(row, longest_delay) }
+
+  claim every event in cycle.events {
+    times_after(rows, starts, rounds)[event] is some(time)
+      and (time - first_start) * pace.links
+        >= rounds * pace.delay - leeway(rows.size, longest_delay, pace)
+  }
+
+  claim any event in cycle.events {
+    times_after(rows, starts, rounds)[event] is some(time)
+      and (time - first_start) * pace.links >= rounds * pace.delay
+  }
+
+  spec peak = most_lagging(rows, pace, cycle.events)
+  spec top = lag(rows, pace, cycle.events[peak], rows.size - 1)
+  loop_is_no_slower_than_its_links(rows, cycle, longest_delay)
+  lag_is_within_leeway(rows, pace, longest_delay, cycle.events[peak])
+  keeps_its_lag(rows, pace, cycle.events, starts, first_start, top, rounds, peak)
+  prove every at in 0..cycle.events.size {
+    times_after(rows, starts, rounds)[cycle.events[at]] is some(time)
+      and (time - first_start) * pace.links >= rounds * pace.delay - top
+  } by {
+    keeps_its_lag(rows, pace, cycle.events, starts, first_start, top, rounds, at)
+    prove longest(rows, 0)[cycle.events[at]] == 0
+    prove lag(rows, pace, cycle.events[at], rows.size - 1) >= 0
+  }
+}
+
+// The position of the event with the greatest lag.
+spec fn most_lagging(rows: [List<Int?>], pace: Pace, events: [Size]) -> Int {
+  require has_width(rows, rows.size), events.size >= 1, every event in events { event < rows.size }
+  claim 0 <= result < events.size
+  claim every event in events {
+    lag(rows, pace, event, rows.size - 1) <= lag(rows, pace, events[result], rows.size - 1)
+  }
+
+  last = events.size - 1
+  if last == 0 { return 0 }
+  other = most_lagging(rows, pace, events[..last])
+  is_greater =
+    lag(rows, pace, events[last], rows.size - 1) > lag(rows, pace, events[other], rows.size - 1)
+  if is_greater { last } else { other }
+}
+
+proof fn keeps_its_lag(
+  rows: [List<Int?>],
+  pace: Pace,
+  events: [Size],
+  starts: [Int?],
+  first_start: Int,
+  top: Int,
+  rounds: Int,
+  at: Int,
+) {
+  require sets_pace(rows, events, pace), rounds >= 0, 0 <= at < events.size
+  require starts.size == rows.size, all_start_from(starts, events, first_start)
+  require every event in events { lag(rows, pace, event, rows.size - 1) <= top }
+  claim times_after(rows, starts, rounds)[events[at]] is some(time)
+    and (time - first_start) * pace.links
+      >= rounds * pace.delay + lag(rows, pace, events[at], rows.size - 1) - top
+  decreases rounds
+
+  if rounds > 0 {
+    spec previous = if at == 0 { events.size - 1 } else { at - 1 }
+    keeps_its_lag(rows, pace, events, starts, first_start, top, rounds - 1, previous)
+    loop_link_is_tight(rows, pace, events, previous, at)
+    if times_after(rows, starts, rounds - 1)[events[previous]] is some(before)
+        and rows[events[at]][events[previous]] is some(delay)
+        and times_after(rows, starts, rounds)[events[at]] is some(time) {
+      mul_monotonic(before + delay, time, pace.links)
+    }
+  }
+}
+
+proof fn loop_link_is_tight(
+  rows: [List<Int?>],
+  pace: Pace,
+  events: [Size],
+  previous: Int,
+  at: Int,
+) {
+  require sets_pace(rows, events, pace), 0 <= previous < events.size
+  require at == if previous == events.size - 1 { 0 } else { previous + 1 }
+  claim rows[events[at]][events[previous]] is some(delay)
+    and lag(rows, pace, events[previous], rows.size - 1) + delay * pace.links - pace.delay
+      >= lag(rows, pace, events[at], rows.size - 1)
+
+  spec route = events + [events[0]]
+  route_splits(rows, route, previous + 1)
+  route_keeps_pace(rows, pace, route[..=previous])
+  route_keeps_pace(rows, pace, route[previous + 1..])
+}
+
+// The pace is this loop's average delay, and every event keeps it.
+spec fn sets_pace(rows: [List<Int?>], events: [Size], pace: Pace) -> Bool {
+  is_loop(rows, events)
+    and pace.links >= 1
+    and pace.delay * events.size == loop_delay(rows, events) * pace.links
+    and every end in 0..rows.size { keeps_pace(rows, end, pace) }
 }
 
 // How large a lag can be.

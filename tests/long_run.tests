@@ -33,12 +33,17 @@ test "round after round, times stay within the leeway of the cycle time's pace" 
   longest_delay = links.map(link => link.delay).max() else panic("a loop has a link")
   leeway = (event_count - 1) * (longest_delay * scale - cycle.time.numerator)
   last_start = starts.max() else panic("there's an event")
+  first_start = starts.min() else panic("there's an event")
   for round in 1..=200 {
     times = matrix.apply(times)
     paced = round * cycle.time.numerator
     for time in times.filter_map(time => time) {
       expect time * scale <= last_start * scale + paced + leeway
     }
+
+    on_loop = cycle.events.map(event => times[event] else panic("a loop never stops"))
+    expect on_loop.all(time => time * scale >= first_start * scale + paced - leeway)
+    expect on_loop.any(time => time * scale >= first_start * scale + paced)
   }
 }
 

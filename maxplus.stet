@@ -86,6 +86,7 @@ pub fn Matrix.identity(event_count: Size) -> Matrix {
 pub fn Matrix.from_rows(take rows: List<List<Int?>>) -> Matrix fails Problem {
   claim fails == any row in old rows { row.size != (old rows)[0].size }
   claim if succeeds { result.rows == old rows }
+  claim if fails { fails :uneven_row(_) }
 
   column_count = rows.first()?.size else 0
   if rows.find_where(row => row.size != column_count) is some(row) { fail :uneven_row(row) }
@@ -96,6 +97,7 @@ pub fn Matrix.from_rows(take rows: List<List<Int?>>) -> Matrix fails Problem {
 pub fn Matrix.from_links(event_count: Size, links: [Link]) -> Matrix fails Problem {
   claim succeeds
     == every link in links { 0 <= link.from < event_count and 0 <= link.to < event_count }
+  claim if fails { fails :unknown_event(_) }
   claim if succeeds {
     result.row_count == event_count and result.column_count == event_count
   }
@@ -129,6 +131,7 @@ pub fn Matrix.from_links(event_count: Size, links: [Link]) -> Matrix fails Probl
 // Returns the delay from the column's event to the row's, or none if they aren't linked.
 pub fn Matrix.get(self, row: Size, column: Size) -> Int? {
   require row < @row_count, column < @column_count
+  claim result == @rows[row][column]
 
   @rows[row][column]
 }
@@ -146,11 +149,16 @@ pub fn Matrix.set(edit self, row: Size, column: Size, delay: Int?) {
   @rows[row][column] = delay
 }
 
-pub fn Matrix.to_rows(self) -> List<List<Int?>> { @rows }
+pub fn Matrix.to_rows(self) -> List<List<Int?>> {
+  claim result == @rows
+
+  @rows
+}
 
 // The max-plus sum. Each event waits for the links of both matrices, which must have one shape.
 pub fn Matrix.overlay(self, other: Matrix) -> Matrix fails Problem {
   claim succeeds == (@row_count == other.row_count and @column_count == other.column_count)
+  claim if fails { fails :size_mismatch(_, _) }
   claim if succeeds {
     result.row_count == @row_count and result.column_count == @column_count
   }

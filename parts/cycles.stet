@@ -25,6 +25,7 @@ type Routes {
 // Returns the long-run time per round and a loop that sets it, or none if there's no loop.
 pub fn Matrix.critical_cycle(self) -> Cycle? fails Problem {
   claim succeeds == (@row_count == @column_count)
+  claim if fails { fails :not_square }
 
   // The loop is real, and the time is exactly its average delay.
   claim if succeeds and result is some(cycle) { is_cycle_of(@rows, cycle) }

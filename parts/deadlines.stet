@@ -17,6 +17,8 @@ Deadline is Shown {
 
 // Returns the time, or none if any time will do. That's the form in which `apply` takes a start.
 pub fn Deadline.time(self) -> Int? {
+  claim result == time_of(self)
+
   if self is :by(time) { time } else { none }
 }
 
@@ -27,6 +29,7 @@ pub fn Matrix.latest_starts(self, deadlines: [Deadline]) -> List<Deadline> fails
   claim succeeds
     == (deadlines.size == @row_count
       and every from in 0..@column_count { fits(latest(self, deadlines, from)) })
+  claim if fails { (fails :overflow) == (deadlines.size == @row_count) }
   claim if succeeds {
     result.size == @column_count
       and every from in 0..@column_count { time_of(result[from]) == latest(self, deadlines, from) }
@@ -68,6 +71,19 @@ pub proof fn latest_starts_are_exact(matrix: Matrix, deadlines: [Deadline], star
   claim if matrix.latest_starts(deadlines) returns latest_times
       and matrix.apply(starts) returns finishes {
     (every to, time in finishes { is_on_time(time, deadlines[to]) })
+      == (every from, time in starts { is_on_time(time, latest_times[from]) })
+  }
+}
+
+// The same holds of the exact finishes, so also where `apply` would refuse one as too large.
+pub proof fn latest_starts_are_exact_despite_overflow(
+  matrix: Matrix,
+  deadlines: [Deadline],
+  starts: [Int?],
+) {
+  require starts.size == matrix.column_count
+  claim if matrix.latest_starts(deadlines) returns latest_times {
+    (every to, row in matrix.rows { is_on_time(finish(row, starts), deadlines[to]) })
       == (every from, time in starts { is_on_time(time, latest_times[from]) })
   }
 }

@@ -7,6 +7,7 @@ pub type Rounds = Int where it >= 0
 // Returns the matrix for this many rounds in a row. For 0 rounds, that's the identity.
 pub fn Matrix.power(self, rounds: Rounds) -> Matrix fails Problem {
   claim succeeds == (@row_count == @column_count and all_fit(repeated(@rows, rounds)))
+  claim if fails { (fails :overflow) == (@row_count == @column_count) }
   claim if succeeds {
     result.column_count == @column_count and result.rows == repeated(@rows, rounds)
   }

@@ -10,6 +10,7 @@ type WideRows = List<List<i128?>>
 pub fn Matrix.then(self, next: Matrix) -> Matrix fails Problem {
   claim succeeds
     == (next.column_count == @row_count and all_fit(product(next.rows, @rows, @column_count)))
+  claim if fails { (fails :overflow) == (next.column_count == @row_count) }
   claim if succeeds {
     result.column_count == @column_count and result.rows == product(next.rows, @rows, @column_count)
   }

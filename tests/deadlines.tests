@@ -28,6 +28,12 @@ test "the latest starts can be run forward again" {
   expect matrix.apply(starts) == [10, 11]
 }
 
+test "a finish with no deadline may not fit, even from the latest starts" {
+  matrix = Matrix.from_rows([[0], [most]])
+  expect matrix.latest_starts([:by(1), :any_time]) == [:by(1)]
+  expect matrix.apply([1]) fails :overflow
+}
+
 test "a deadline reads as words" {
   expect "{Deadline.by(7)}, {Deadline.any_time}" == "by 7, at any time"
 }

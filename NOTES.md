@@ -12,6 +12,9 @@
 5. An absent link never acts as a delay of zero, or of any other length.
 6. Each event waits for the slowest thing before it, whether I apply, chain, overlay or repeat matrices.
 7. I never get a rounded or wrapped number. An answer is only refused as too large if it really doesn't fit.
+8. However many rounds I run, the last event stays within a fixed distance of that many cycle times, if the reported loop's events all have a start.
+9. Two cycle times are equal exactly when they're the same number.
+10. Every call gives me an answer or a problem. It never hangs, and only panics for a bad index, size or number of rounds.
 
 ## Other rules
 - A reported loop is listed in the order that it runs, beginning with its lowest-numbered event.

@@ -68,16 +68,23 @@ A matrix stores every entry, so n events take memory in proportion to n², which
 |-|-|-|-|
 | 500 events, all linked | 0.4 s | 0.5 s | 5 s |
 | 1,000 events, all linked | 4 s | 3 s | |
-| 5,000 events, 20,000 links | 2 s, and 1.5 GB in all | 2 s | |
+| 5,000 events, 20,000 links | 2 s, and 1.5 GB in all | 2 s, and 430 MB in all | |
 
 ## What's proved
-These hold for matrices of any size, on every call that returns.
+These hold for matrices of any size, with any delays.
+- Every call ends, with an answer or a `Problem`, and none panics. That leaves out running out of memory, and the caller's mistakes that are listed below.
 - Start times meet every deadline exactly when none is after its latest start. So starting at the latest times meets them all, and starting any constrained event later misses one.
 - The reported loop exists and repeats no event, and the cycle time is exactly its average delay. No other loop has a higher average, and `none` means that there's no loop.
+- Times grow by the cycle time for each round, give or take a leeway that doesn't grow. With n events, the leeway is (n − 1) × (longest delay − cycle time). Whenever `a.power(k).apply(starts)` gives an answer:
+  - No event is later than the last start + k × cycle time + leeway.
+  - If all of the reported loop's events have a start, none of them is earlier than their first start + k × cycle time − leeway. At least one of them isn't early even without the leeway. Events off the loop may run faster.
+  - If there's no loop, every event gets `none` once k is n or more.
+- A cycle time is in lowest terms, and two of them are `==` exactly when they're the same number. `is_less_than` and `rounded_up` are exact.
 - In `apply`, `then` and `overlay`, each result is that of the slowest link or route, and is `none` exactly if there isn't one. So an absent link never acts as a delay.
-- Applying a chain gives the same times as applying its stages in turn, and a power equals that many rounds chained one at a time.
-- These calls only fail if the sizes don't match, or a number in the answer itself doesn't fit in an Int.
+- A power equals that many rounds chained one at a time. Applying a chain gives the same times as applying its stages in turn, where neither way overflows.
+- A call is refused exactly when its sizes or events don't match, or a number in the answer itself doesn't fit in an Int. It only gives `:overflow` for the last of those.
 
 ## What's only tested, or checked as it runs
-- Tested: that the last event's time really grows by the cycle time per round in the long run, that fractions are in lowest terms, how values print, and which `Problem` a refusal gives.
-- That no call panics or runs forever is only tested, on extreme numbers and on 2,000 events. Some indexes and 128-bit sums are checked as they run, so a slip there would stop the call and not give a wrong answer.
+- Tested: how values print, and the details of a refusal, such as the row, event or sizes that it names.
+- Measured, and not proved: time and memory.
+- Checked on every call, with a panic: an index that's out of range in `get` or `set`, and a negative size or number of rounds.

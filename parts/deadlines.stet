@@ -38,8 +38,6 @@ pub fn Matrix.latest_starts(self, deadlines: [Deadline]) -> List<Deadline> fails
   check_size(@row_count, deadlines.size)
   var starts = List<Deadline>()
   for from in 0..@column_count {
-    invariant starts.size == from
-
     starts.push(
       if narrowed(@wide_latest(deadlines, from)) is some(time) { :by(time) } else { :any_time }
     )

@@ -30,6 +30,7 @@ fn wide_power(rows: WideRows, rounds: Int) -> WideRows {
     done = rounds >> (bit + 1)
     if done == 0 { continue }
 
+    // No sum in this product can overflow.
     proof powers_have_room(rows, done)
     proof rounds_add_up(rows, done, done)
     power = wide_product(power, power, rows.size)

@@ -34,8 +34,6 @@ proof fn powers_are_sums(rows: [List<Int?>], rounds: Int) {
     prove every to in 0..rows.size { are_sums_of_ints(repeated(rows, rounds)[to], rounds) } by {
       prove every from in 0..rows.size {
         if finish(rows[to], column(before, from)) is some(total) { is_sum_of_ints(total, rounds) }
-      } by {
-        finish_adds_an_int(rows[to], column(before, from), rounds - 1)
       }
     }
   }
@@ -46,20 +44,7 @@ proof fn longest_has_room(rows: [List<Int?>], length: Int) {
   claim are_sums_of_ints(longest(rows, length), length) and has_room(longest(rows, length))
   decreases length
 
-  if length > 0 {
-    longest_has_room(rows, length - 1)
-    prove every to in 0..rows.size {
-      if longest(rows, length)[to] is some(total) { is_sum_of_ints(total, length) }
-    } by {
-      finish_adds_an_int(rows[to], longest(rows, length - 1), length - 1)
-    }
-  }
-}
-
-proof fn finish_adds_an_int(delays: [Int?], starts: [Int?], count: Int) {
-  require delays.size == starts.size, are_sums_of_ints(starts, count)
-  require every delay in delays { fits(delay) }
-  claim if finish(delays, starts) is some(total) { is_sum_of_ints(total, count + 1) }
+  if length > 0 { longest_has_room(rows, length - 1) }
 }
 
 spec fn are_sums_of_ints(totals: [Int?], count: Int) -> Bool {

@@ -9,7 +9,6 @@ proof fn cancels(total: Int, count: Int, common: Int) {
 
   spec quotient = total / count * (count / common) + total % count / common
   prove total == quotient * common
-  prove total / common == quotient
 }
 
 // A factor that was left would make a common divisor that's greater than the greatest.
@@ -29,13 +28,11 @@ proof fn nothing_else_cancels(total: Int, count: Int, common: Int) {
       spec divisor = common * factor
       spec top = total / common / factor
       spec bottom = count / common / factor
-      prove total == top * divisor
-      prove count == bottom * divisor
       prove total % count == (top - total / count * bottom) * divisor
       multiple_divides(count, bottom, divisor)
-      multiple_divides(total % count, top - total / count * bottom, divisor)
-      prove common < divisor <= count
-      prove common % divisor == 0
+
+      // So it divides `common`, though it's greater, which can't be.
+      prove common % divisor == 0 and common < divisor
     }
   }
 }
@@ -49,10 +46,7 @@ proof fn no_smaller_denominator(a: Int, b: Int, c: Int, d: Int) {
 
   spec quotient = b / d
   if d < b and b % d == 0 {
-    prove b == d * quotient
-    prove a == c * quotient
     multiple_divides(a, c, quotient)
-    multiple_divides(b, d, quotient)
   } else if d < b {
     no_smaller_denominator(a, b, a - c * quotient, b % d)
   }
@@ -67,9 +61,5 @@ proof fn whole_parts_decide(a: Fraction, b: Fraction, a_whole: Int, b_whole: Int
   require a.numerator < (a_whole + 1) * a.denominator, b_whole * b.denominator <= b.numerator
   claim if a_whole < b_whole { a.numerator * b.denominator < b.numerator * a.denominator }
 
-  if a_whole < b_whole {
-    mul_monotonic(a_whole + 1, b_whole, a.denominator)
-    mul_monotonic(a.numerator + 1, b_whole * a.denominator, b.denominator)
-    mul_monotonic(b_whole * b.denominator, b.numerator, a.denominator)
-  }
+  if a_whole < b_whole { mul_monotonic(a_whole + 1, b_whole, a.denominator) }
 }

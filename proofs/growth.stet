@@ -60,7 +60,6 @@ proof fn stays_within_lag(
 
   if rounds == 0 {
     prove longest(rows, 0)[event] == 0
-    prove lag(rows, pace, event, rows.size - 1) >= 0
   } else {
     prove every from in 0..rows.size {
       if rows[event][from] is some(delay)
@@ -113,7 +112,6 @@ proof fn loop_stays_on_pace(
   } by {
     keeps_its_lag(rows, pace, cycle.events, starts, first_start, top, rounds, at)
     prove longest(rows, 0)[cycle.events[at]] == 0
-    prove lag(rows, pace, cycle.events[at], rows.size - 1) >= 0
   }
 }
 
@@ -204,10 +202,6 @@ proof fn lag_is_within_leeway(rows: [List<Int?>], pace: Pace, longest_delay: Int
     }
   } by {
     longest_is_bounded(rows, longest_delay, length)
-    if longest(rows, length)[event] is some(total) {
-      mul_monotonic(total, length * longest_delay, pace.links)
-      mul_monotonic(length, rows.size - 1, longest_delay * pace.links - pace.delay)
-    }
   }
 }
 

@@ -88,3 +88,5 @@ These hold for matrices of any size, with any delays.
 - Tested: how values print, and the details of a refusal, such as the row, event or sizes that it names.
 - Measured, and not proved: time and memory.
 - Checked on every call, with a panic: an index that's out of range in `get` or `set`, and a negative size or number of rounds.
+
+Stet doesn't yet accept a call of `critical_cycle` in a program that says `must not panic`, though it proves that of the package itself. Such a program can put `claim never panics` on its own function in place of that line.

@@ -72,7 +72,7 @@ A matrix stores every entry, so n events take memory in proportion to n², which
 
 ## What's proved
 These hold for matrices of any size, with any delays.
-- Every call ends, with an answer or a `Problem`, and none panics. That leaves out running out of memory, and the caller's mistakes that are listed below.
+- Every call ends, with an answer or a `Problem`, and none panics. That leaves out running out of memory, and the caller's mistakes that are listed below. A program that says `must not panic` can make every call.
 - Start times meet every deadline exactly when none is after its latest start. So starting at the latest times meets them all, and starting any constrained event later misses one.
 - The reported loop exists and repeats no event, and the cycle time is exactly its average delay. No other loop has a higher average, and `none` means that there's no loop.
 - Times grow by the cycle time for each round, give or take a leeway that doesn't grow. With n events, the leeway is (n − 1) × (longest delay − cycle time). Whenever `a.power(k).apply(starts)` gives an answer:
@@ -88,5 +88,3 @@ These hold for matrices of any size, with any delays.
 - Tested: how values print, and the details of a refusal, such as the row, event or sizes that it names.
 - Measured, and not proved: time and memory.
 - Checked on every call, with a panic: an index that's out of range in `get` or `set`, and a negative size or number of rounds.
-
-Stet doesn't yet accept a call of `critical_cycle` in a program that says `must not panic`, though it proves that of the package itself. Such a program can put `claim never panics` on its own function in place of that line.

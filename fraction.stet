@@ -18,8 +18,8 @@ Fraction is Shown {
 }
 
 pub fn average(total: i128, count: Size) -> Fraction {
-  require count >= 1
-  proved require is_sum_of_ints(total, count)
+  // `must not panic` proves this at each call. As a `proved require`, it fails test/importer.sh.
+  require count >= 1, i128(Int.min_value()) * count <= total <= i128(Int.max_value()) * count
   claim result.numerator * count == total * result.denominator
 
   common = Int(total % count).gcd(count)

@@ -14,15 +14,15 @@ pub fn Matrix.power(self, rounds: Rounds) -> Matrix fails Problem {
 
   if @row_count != @column_count { fail :not_square }
   if rounds == 0 { return Matrix.identity(@row_count) }
-  Matrix.from_wide(wide_power(@widened(), rounds), @column_count)
+  Matrix.from_wide(@wide_power(rounds), @column_count)
 }
 
 // Goes through the bits of `rounds` from the top. Each doubles the rounds done, and a 1 adds one.
-fn wide_power(rows: WideRows, rounds: Int) -> WideRows {
-  require rounds >= 1
-  proved require has_width(rows, rows.size) and all_fit(rows)
-  claim result == repeated(rows, rounds)
+fn Matrix.wide_power(self, rounds: Int) -> WideRows {
+  require @row_count == @column_count, rounds >= 1
+  claim result == repeated(@rows, rounds)
 
+  rows = @widened()
   var power = copy rows
   for bit in reverse 0..63 {
     invariant power == repeated(rows, max(rounds >> bit, 1))

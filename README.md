@@ -82,9 +82,9 @@ These hold for matrices of any size, with any delays.
 - A cycle time is in lowest terms, and two of them are `==` exactly when they're the same number. `is_less_than` and `rounded_up` are exact.
 - In `apply`, `then` and `overlay`, each result is that of the slowest link or route, and is `none` exactly if there isn't one. So an absent link never acts as a delay.
 - A power equals that many rounds chained one at a time. Applying a chain gives the same times as applying its stages in turn, where neither way overflows.
-- A call is refused exactly when its sizes or events don't match, or a number in the answer itself doesn't fit in an Int. It only gives `:overflow` for the last of those.
+- A call is refused exactly when its sizes or events don't match, or a number in the answer itself doesn't fit in an Int. It only gives `:overflow` for the last of those. Otherwise the `Problem` is of the right kind, and any row, event or sizes that it names really are at fault.
 
 ## What's only tested, or checked as it runs
-- Tested: how values print, and the details of a refusal, such as the row, event or sizes that it names.
+- Tested: how values print.
 - Measured, and not proved: time and memory.
 - Checked on every call, with a panic: an index that's out of range in `get` or `set`, and a negative size or number of rounds.

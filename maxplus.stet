@@ -86,7 +86,9 @@ pub fn Matrix.identity(event_count: Size) -> Matrix {
 pub fn Matrix.from_rows(take rows: List<List<Int?>>) -> Matrix fails Problem {
   claim fails == any row in old rows { row.size != (old rows)[0].size }
   claim if succeeds { result.rows == old rows }
-  claim if fails { fails :uneven_row(_) }
+  claim if fails {
+    fails :uneven_row(row) and row < (old rows).size and (old rows)[row].size != (old rows)[0].size
+  }
 
   column_count = rows.first()?.size else 0
   if rows.find_where(row => row.size != column_count) is some(row) { fail :uneven_row(row) }
@@ -97,7 +99,12 @@ pub fn Matrix.from_rows(take rows: List<List<Int?>>) -> Matrix fails Problem {
 pub fn Matrix.from_links(event_count: Size, links: [Link]) -> Matrix fails Problem {
   claim succeeds
     == every link in links { 0 <= link.from < event_count and 0 <= link.to < event_count }
-  claim if fails { fails :unknown_event(_) }
+  claim if fails {
+    fails :unknown_event(event)
+      and not (0 <= event < event_count)
+      and any link in links { link.from == event or link.to == event }
+  }
+
   claim if succeeds {
     result.row_count == event_count and result.column_count == event_count
   }
@@ -158,7 +165,13 @@ pub fn Matrix.to_rows(self) -> List<List<Int?>> {
 // The max-plus sum. Each event waits for the links of both matrices, which must have one shape.
 pub fn Matrix.overlay(self, other: Matrix) -> Matrix fails Problem {
   claim succeeds == (@row_count == other.row_count and @column_count == other.column_count)
-  claim if fails { fails :size_mismatch(_, _) }
+  claim if fails {
+    fails :size_mismatch(expected, found)
+      and expected != found
+      and ((expected == @row_count and found == other.row_count)
+        or (expected == @column_count and found == other.column_count))
+  }
+
   claim if succeeds {
     result.row_count == @row_count and result.column_count == @column_count
   }

@@ -30,6 +30,10 @@ pub fn Matrix.latest_starts(self, deadlines: [Deadline]) -> List<Deadline> fails
     == (deadlines.size == @row_count
       and every from in 0..@column_count { fits(latest(self, deadlines, from)) })
   claim if fails { (fails :overflow) == (deadlines.size == @row_count) }
+  claim if deadlines.size != @row_count {
+    fails :size_mismatch(expected, found) and expected == @row_count and found == deadlines.size
+  }
+
   claim if succeeds {
     result.size == @column_count
       and every from in 0..@column_count { time_of(result[from]) == latest(self, deadlines, from) }

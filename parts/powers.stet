@@ -8,6 +8,7 @@ pub type Rounds = Int where it >= 0
 pub fn Matrix.power(self, rounds: Rounds) -> Matrix fails Problem {
   claim succeeds == (@row_count == @column_count and all_fit(repeated(@rows, rounds)))
   claim if fails { (fails :overflow) == (@row_count == @column_count) }
+  claim if @row_count != @column_count { fails :not_square }
   claim if succeeds {
     result.column_count == @column_count and result.rows == repeated(@rows, rounds)
   }

@@ -11,6 +11,10 @@ pub fn Matrix.then(self, next: Matrix) -> Matrix fails Problem {
   claim succeeds
     == (next.column_count == @row_count and all_fit(product(next.rows, @rows, @column_count)))
   claim if fails { (fails :overflow) == (next.column_count == @row_count) }
+  claim if next.column_count != @row_count {
+    fails :size_mismatch(expected, found) and expected == @row_count and found == next.column_count
+  }
+
   claim if succeeds {
     result.column_count == @column_count and result.rows == product(next.rows, @rows, @column_count)
   }

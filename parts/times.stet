@@ -9,6 +9,10 @@ pub fn Matrix.apply(self, starts: [Int?]) -> List<Int?> fails Problem {
   claim succeeds
     == (starts.size == @column_count and every row in @rows { fits(finish(row, starts)) })
   claim if fails { (fails :overflow) == (starts.size == @column_count) }
+  claim if starts.size != @column_count {
+    fails :size_mismatch(expected, found) and expected == @column_count and found == starts.size
+  }
+
   claim if succeeds {
     result.size == @row_count
       and every to in 0..@row_count { result[to] == finish(@rows[to], starts) }

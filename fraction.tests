@@ -38,3 +38,13 @@ test "the largest fractions can be compared and rounded" {
   expect lower.is_less_than(higher) and not higher.is_less_than(lower)
   expect lower.rounded_up() == whole and higher.rounded_up() == whole
 }
+
+test "a fraction's text reads back as the same number" (total: Int, count: u8) {
+  size = Int(count) + 1
+  text = "{average(total, size)}"
+  (top, bottom) = text.cut('/')
+  numerator = top.to_int() else panic("not a number: {text}")
+  denominator = (bottom else "1").to_int() else panic("not a number: {text}")
+  expect i128(numerator) * size == i128(total) * denominator
+  expect bottom != "1"
+}

@@ -36,3 +36,9 @@ test "every call answers for a ring of any size up to 100" {
       and cycle.events.size == size
   }
 }
+
+test "a matrix with no rows needs no memory for its columns" {
+  flat = Matrix.unlinked(0, Size.largest())
+  expect flat.column_count == Size.largest() and flat.to_rows().is_empty()
+  expect flat.overlay(flat) == flat and flat.then(Matrix.identity(0)) == flat
+}

@@ -64,7 +64,7 @@ pub fn Matrix.unlinked(row_count: Size, column_count: Size) -> Matrix {
   Matrix {
     row_count,
     column_count,
-    rows: List.filled(row_count, List<Int?>.filled(column_count, none)),
+    rows: List.filled_by(row_count, _ => List<Int?>.filled(column_count, none)),
   }
 }
 

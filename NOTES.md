@@ -3,6 +3,8 @@
 ## Open questions about the spec
 - **Are times whole numbers?** The spec asks for exact answers and names no unit. Delays and times are Ints in a unit that the caller picks, and only the cycle time is a fraction.
 - **Which cycle time does a system have if its parts run at different paces?** The slowest part's. A part that doesn't wait for the reported loop may run faster.
+- **Should a bad index, a negative size or a negative number of rounds be a `Problem`?** They panic, as a list's bad index does. The alternative is that `get`, `set`, `unlinked` and `identity` can fail too.
+- **Should there be a limit on a matrix's size?** There's none, so a size that needs more memory than there is stops the program. A caller that takes sizes from outside has to limit them.
 
 ## Rules that must always hold
 1. If I start at the latest times, I meet every deadline.
@@ -14,7 +16,7 @@
 7. I never get a rounded or wrapped number. An answer is only refused as too large if it really doesn't fit.
 8. However many rounds I run, the last event stays within a fixed distance of that many cycle times, if the reported loop's events all have a start.
 9. Two cycle times are equal exactly when they're the same number.
-10. Every call gives me an answer or a problem. It never hangs, and only panics for a bad index, size or number of rounds.
+10. Every call gives me an answer or a problem, unless memory runs out. It never hangs, and only panics for a bad index, size or number of rounds.
 
 ## Other rules
 - A reported loop is listed in the order that it runs, beginning with its lowest-numbered event.

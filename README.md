@@ -62,17 +62,18 @@ A cycle time is a `Fraction` in lowest terms, with `numerator`, `denominator`, `
 A call that's refused fails with a `Problem`: `:uneven_row(row)`, `:unknown_event(event)`, `:size_mismatch(expected, found)`, `:not_square`, or `:overflow` if a number in the answer doesn't fit in an Int.
 
 ## Size
-A matrix stores every entry, so n events take memory in proportion to n², which is about 400 MB for 5,000. `then` and `critical_cycle` take time in proportion to n² plus n times the number of links. `power` takes one or two products each time the rounds double.
+A matrix stores every entry, so n events take memory in proportion to n², which is about 400 MB for 5,000. `then` and `critical_cycle` take time in proportion to n² plus n times the number of links. `power` takes one or two products each time the rounds double. Links multiply from round to round, so a high power of a matrix with few links can cost as much as one with all of them.
 
 | Measured on one core | `then` | `critical_cycle` | `power(1_000_000)` |
 |-|-|-|-|
-| 500 events, all linked | 0.4 s | 0.5 s | 5 s |
+| 500 events, all linked | 0.4 s | 0.5 s | 5 to 12 s |
 | 1,000 events, all linked | 4 s | 3 s | |
+| 1,000 events, 4,000 links | | | 60 s |
 | 5,000 events, 20,000 links | 2 s, and 1.5 GB in all | 2 s, and 430 MB in all | |
 
 ## What's proved
 These hold for matrices of any size, with any delays.
-- Every call ends, with an answer or a `Problem`, and none panics. That leaves out running out of memory, and the caller's mistakes that are listed below. A program that says `must not panic` can make every call.
+- Every call ends, with an answer or a `Problem`, and none panics. That leaves out running out of memory, and the caller's mistakes that are listed below. A program that says `must not panic` can make every call, as importer/main.stet does.
 - Start times meet every deadline exactly when none is after its latest start. So starting at the latest times meets them all, and starting any constrained event later misses one.
 - The reported loop exists and repeats no event, and the cycle time is exactly its average delay. No other loop has a higher average, and `none` means that there's no loop.
 - Times grow by the cycle time for each round, give or take a leeway that doesn't grow. With n events, the leeway is (n − 1) × (longest delay − cycle time). Whenever `a.power(k).apply(starts)` gives an answer:

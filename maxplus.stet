@@ -14,12 +14,14 @@ part parts/products
 part parts/powers
 part parts/cycles
 part parts/long_run
+part parts/networks
 part proofs/algebra
 part proofs/bounds
 part proofs/karp
 part proofs/growth
 
 import ./fraction { is_sum_of_ints }
+import ./network/loops { are_valid, max_span }
 
 pub type Fraction = fraction.Fraction
 

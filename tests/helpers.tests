@@ -1,4 +1,4 @@
-import maxplus { Matrix }
+import maxplus { Matrix, Network, NetworkLink }
 
 pub const most = Int.max_value()
 pub const least = Int.min_value()
@@ -17,4 +17,26 @@ pub fn matrix_of(cells: Cells, row_count: Side, column_count: Side) -> Matrix {
   }
 
   matrix
+}
+
+// Each link is written (from, to, delay, span).
+pub fn network_of(event_count: Size, links: [(Int, Int, Int, Int)]) -> Network {
+  Network.from_links(event_count, links.map(((from, to, delay, span)) => NetworkLink {
+    from,
+    to,
+    delay,
+    span,
+  }))
+}
+
+// Event 0 cuts, 1 welds and 2 paints. Cutting waits for a pallet to come back from painting.
+pub fn line_with(pallets: Int) -> Network {
+  network_of(3, [
+    (0, 1, 4, 0),
+    (1, 2, 6, 0),
+    (2, 0, 5, pallets),
+    (0, 0, 4, 1),
+    (1, 1, 6, 1),
+    (2, 2, 5, 1),
+  ])
 }

@@ -1,0 +1,35 @@
+// Processes whose links may lead any number of rounds on, or stay within a round.
+
+part of maxplus
+
+pub type NetworkLink = loops.NetworkLink
+
+pub type Network { pub readonly event_count: Size, pub readonly links: List<NetworkLink> }
+  claim are_valid(@links, @event_count)
+
+// These aren't cases of `Problem`, since a caller's match on that would then have to cover them.
+pub type NetworkProblem =
+  // These two hold the link's number, and then what's wrong with it.
+  | unknown_event(Size, Int)
+  | span_out_of_range(Size, Int)
+
+NetworkProblem is Shown {
+  fn text(self) -> Text {
+    match self {
+      :unknown_event(link, event) => "link {link} names event {event}, but there's no such event"
+      :span_out_of_range(link, span) =>
+        "link {link} spans {span} rounds, which isn't from 0 to {max_span}"
+    }
+  }
+}
+
+// Builds a network. Every link counts, even if several join the same two events.
+pub fn Network.from_links(event_count: Size, links: [NetworkLink]) -> Network fails NetworkProblem {
+  for number, link in links {
+    if not (0 <= link.from < event_count) { fail :unknown_event(number, link.from) }
+    if not (0 <= link.to < event_count) { fail :unknown_event(number, link.to) }
+    if not (0 <= link.span <= max_span) { fail :span_out_of_range(number, link.span) }
+  }
+
+  Network { event_count, links }
+}

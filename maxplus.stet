@@ -22,6 +22,7 @@ part proofs/growth
 
 import ./fraction { is_sum_of_ints }
 import ./network/loops { are_valid, max_span }
+import ./network/schedule { Schedule }
 
 pub type Fraction = fraction.Fraction
 

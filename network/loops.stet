@@ -12,3 +12,22 @@ pub spec fn is_valid(link: NetworkLink, event_count: Int) -> Bool {
 pub spec fn are_valid(links: [NetworkLink], event_count: Int) -> Bool {
   every link in links { is_valid(link, event_count) }
 }
+
+// The numbers of a loop's links in running order, and the event that each one comes from. They
+// start with the lowest event, and none is repeated.
+pub data Loop { links: List<Size>, events: List<Size> }
+
+// Makes a Loop from the numbers of its links, which may begin anywhere on it.
+pub fn Loop.along(links: [NetworkLink], path: [Size]) -> Loop {
+  lowest = path.find_min_by(number => links[number].from) else panic("a loop has a link")
+  rotated = path[lowest..] + path[..lowest]
+  Loop { links: rotated, events: rotated.map(number => Size(links[number].from)) }
+}
+
+// Allows `delay` for every `span` rounds. It needn't be in lowest terms. The limits are the totals
+// of 2^32 links, which is more than a search can hold.
+pub data Pace { delay: i128, span: Size } where -(1 << 95) <= delay <= 1 << 95 and span <= 1 << 52
+
+// How far the link's `to` has to be behind its `from` in the same round, if rounds follow each
+// other at this pace. It's multiplied by the pace's span, which keeps it whole.
+pub fn Pace.gap(self, link: NetworkLink) -> i128 { i128(link.delay) * @span - @delay * link.span }

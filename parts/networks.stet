@@ -3,6 +3,7 @@
 part of maxplus
 
 pub type NetworkLink = loops.NetworkLink
+pub type Loop = loops.Loop
 
 pub type Network { pub readonly event_count: Size, pub readonly links: List<NetworkLink> }
   claim are_valid(@links, @event_count)
@@ -12,6 +13,7 @@ pub type NetworkProblem =
   // These two hold the link's number, and then what's wrong with it.
   | unknown_event(Size, Int)
   | span_out_of_range(Size, Int)
+  | deadlock(Loop)
 
 NetworkProblem is Shown {
   fn text(self) -> Text {
@@ -19,6 +21,8 @@ NetworkProblem is Shown {
       :unknown_event(link, event) => "link {link} names event {event}, but there's no such event"
       :span_out_of_range(link, span) =>
         "link {link} spans {span} rounds, which isn't from 0 to {max_span}"
+      :deadlock(found) =>
+        "links {found.links} make events {found.events} wait for each other forever"
     }
   }
 }
@@ -30,6 +34,9 @@ pub fn Network.from_links(event_count: Size, links: [NetworkLink]) -> Network fa
     if not (0 <= link.to < event_count) { fail :unknown_event(number, link.to) }
     if not (0 <= link.span <= max_span) { fail :span_out_of_range(number, link.span) }
   }
+
+  var one_round = Schedule(event_count, links, loops.Pace { delay: 0, span: 1 })
+  if one_round.add_all(longest_span: 0) is some(found) { fail :deadlock(found) }
 
   Network { event_count, links }
 }

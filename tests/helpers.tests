@@ -40,3 +40,8 @@ pub fn line_with(pallets: Int) -> Network {
     (2, 2, 5, 1),
   ])
 }
+
+// A train arrives at event 0 and leaves at event 1, from 3 to `longest` minutes later.
+pub fn stop_of_at_most(longest: Int) -> Network {
+  network_of(3, [(0, 1, 3, 0), (1, 0, -longest, 0)])
+}

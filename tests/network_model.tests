@@ -1,0 +1,61 @@
+// A slow, plain model of a network, written from the ticket's words.
+
+import maxplus { Loop, NetworkLink }
+import ./helpers { Small, least, most }
+
+pub type Event = Int where 0 <= it <= 4
+pub type EventCount = Int where 1 <= it <= 5
+pub type Span = Int where 0 <= it <= 3
+
+// Generated numbers for a network. If it's huge, delays of 5 and 6 stand for the largest Ints, and
+// a span of 3 for the longest one.
+pub data Sketch {
+  event_count: EventCount,
+  drawn: [(Event, Event, Small, Span)?; 12],
+  is_huge: Bool,
+}
+
+pub fn Sketch.links(self) -> List<NetworkLink> {
+  @drawn.filter_map(link => link).map(((from, to, delay, span)) => NetworkLink {
+    from: from % @event_count,
+    to: to % @event_count,
+    delay: @number(delay),
+    span: if @is_huge and span == 3 { 1_000_000 } else { span },
+  })
+}
+
+pub fn Sketch.number(self, drawn: Small) -> Int {
+  if not @is_huge or drawn.abs() < 5 { return drawn }
+  if drawn > 0 { most - (6 - drawn) } else { least + (6 + drawn) }
+}
+
+pub data Totals { named: Loop, delay: i128, span: Int }
+
+// Returns every loop that repeats no event, each from its lowest event.
+pub fn Sketch.loops(self) -> List<Totals> {
+  var found = List<Totals>()
+  for first in 0..@event_count {
+    start = Totals { named: Loop { links: [], events: [first] }, delay: 0, span: 0 }
+    add_loops(@links(), start, edit found)
+  }
+
+  found
+}
+
+fn add_loops(links: [NetworkLink], path: Totals, edit found: List<Totals>) {
+  events = path.named.events
+  for number, link in links {
+    if link.from != events[events.size - 1] { continue }
+
+    var longer = copy path
+    longer.named.links.push(number)
+    longer.delay += link.delay
+    longer.span += link.span
+    if link.to == events[0] {
+      found.push(longer)
+    } else if link.to > events[0] and not events.has(link.to) {
+      longer.named.events.push(link.to)
+      add_loops(links, longer, edit found)
+    }
+  }
+}

@@ -15,11 +15,13 @@ part parts/powers
 part parts/cycles
 part parts/long_run
 part parts/networks
+part parts/timetables
 part proofs/algebra
 part proofs/bounds
 part proofs/karp
 part proofs/growth
 
+import big { Integer }
 import ./fraction { is_sum_of_ints }
 import ./network/loops { are_valid, max_span }
 import ./network/schedule { Schedule }

@@ -14,6 +14,8 @@ pub type NetworkProblem =
   | unknown_event(Size, Int)
   | span_out_of_range(Size, Int)
   | deadlock(Loop)
+  | period_too_short(Loop)
+  | overflow
 
 NetworkProblem is Shown {
   fn text(self) -> Text {
@@ -23,6 +25,9 @@ NetworkProblem is Shown {
         "link {link} spans {span} rounds, which isn't from 0 to {max_span}"
       :deadlock(found) =>
         "links {found.links} make events {found.events} wait for each other forever"
+      :period_too_short(found) =>
+        "links {found.links} through events {found.events} need a longer period"
+      :overflow => Problem.overflow.text()
     }
   }
 }
@@ -40,3 +45,6 @@ pub fn Network.from_links(event_count: Size, links: [NetworkLink]) -> Network fa
 
   Network { event_count, links }
 }
+
+// The work is done in integers of any size, so that only a number in the answer can be too large.
+fn as_int(number: Integer) -> Int fails NetworkProblem { number.to_int() else fail :overflow }

@@ -1,6 +1,6 @@
 // A slow, plain model of a network, written from the ticket's words.
 
-import maxplus { Loop, NetworkLink }
+import maxplus { Loop, Network, NetworkLink }
 import ./helpers { Small, least, most }
 
 pub type Event = Int where 0 <= it <= 4
@@ -28,6 +28,19 @@ pub fn Sketch.number(self, drawn: Small) -> Int {
   if not @is_huge or drawn.abs() < 5 { return drawn }
   if drawn > 0 { most - (6 - drawn) } else { least + (6 + drawn) }
 }
+
+// Returns the network with as many of its links as can be kept in turn without a deadlock.
+pub fn Sketch.without_deadlocks(self) -> Sketch {
+  var kept = Sketch { ..self, drawn: [none; 12] }
+  for at, link in @drawn {
+    kept.drawn[at] = link
+    if kept.loops().any(found => found.span == 0 and found.delay > 0) { kept.drawn[at] = none }
+  }
+
+  kept
+}
+
+pub fn Sketch.network(self) -> Network { Network.from_links(@event_count, @links()) }
 
 pub data Totals { named: Loop, delay: i128, span: Int }
 
@@ -58,4 +71,17 @@ fn add_loops(links: [NetworkLink], path: Totals, edit found: List<Totals>) {
       add_loops(links, longer, edit found)
     }
   }
+}
+
+// Holds events back until every link is met. The period mustn't be too short.
+pub fn Sketch.offsets(self, period: Int) -> List<i128> {
+  var offsets = List<i128>.filled(@event_count, 0)
+  for _ in 0..@event_count {
+    for link in @links() {
+      needed = offsets[link.from] + link.delay - i128(link.span) * period
+      offsets[link.to] = max(offsets[link.to], needed)
+    }
+  }
+
+  offsets
 }

@@ -1,4 +1,4 @@
-import maxplus { Loop, Network, NetworkProblem }
+import maxplus { Loop, NetworkProblem }
 import ./helpers { least, line_with, most, network_of, stop_of_at_most }
 import ./network_model { Sketch }
 
@@ -57,7 +57,7 @@ test "a loop's total is exact, however large its delays are" {
 
 test "a deadlock is one that a search of every loop finds" (sketch: Sketch) {
   deadlocks = sketch.loops().filter(found => found.span == 0 and found.delay > 0)
-  _ = Network.from_links(sketch.event_count, sketch.links()) catch :deadlock(named) {
+  _ = sketch.network() catch :deadlock(named) {
     expect deadlocks.any(found => found.named == named)
     return
   }
@@ -71,4 +71,7 @@ test "a network's problem says what's wrong" {
     == "link 2 spans -1 rounds, which isn't from 0 to 1000000"
   expect "{NetworkProblem.deadlock(Loop { links: [4, 2], events: [0, 1] })}"
     == "links [4, 2] make events [0, 1] wait for each other forever"
+  expect "{NetworkProblem.period_too_short(Loop { links: [4, 2], events: [0, 1] })}"
+    == "links [4, 2] through events [0, 1] need a longer period"
+  expect "{NetworkProblem.overflow}" == "the answer doesn't fit in an Int"
 }

@@ -15,6 +15,7 @@ part parts/powers
 part parts/cycles
 part parts/long_run
 part parts/networks
+part parts/network_cycles
 part parts/timetables
 part proofs/algebra
 part proofs/bounds
@@ -24,7 +25,7 @@ part proofs/growth
 import big { Integer }
 import ./fraction { is_sum_of_ints }
 import ./network/loops { are_valid, max_span }
-import ./network/schedule { Schedule }
+import ./network/schedule { Schedule, slowest_loop }
 
 pub type Fraction = fraction.Fraction
 

@@ -28,6 +28,17 @@ pub fn Loop.along(links: [NetworkLink], path: [Size]) -> Loop {
 // of 2^32 links, which is more than a search can hold.
 pub data Pace { delay: i128, span: Size } where -(1 << 95) <= delay <= 1 << 95 and span <= 1 << 52
 
+// Returns the total delay and span of these links.
+pub fn Pace.along(links: [NetworkLink], path: [Size]) -> Pace {
+  var delay: i128 = 0, span = 0
+  for number in path {
+    delay += links[number].delay
+    span += links[number].span
+  }
+
+  Pace { delay, span }
+}
+
 // How far the link's `to` has to be behind its `from` in the same round, if rounds follow each
 // other at this pace. It's multiplied by the pace's span, which keeps it whole.
 pub fn Pace.gap(self, link: NetworkLink) -> i128 { i128(link.delay) * @span - @delay * link.span }

@@ -5,10 +5,11 @@
 // gone round a loop that can't keep the pace.
 
 part search
+part slowest
 
 import big { Integer }
 import random
-import ./loops { Loop, NetworkLink, Pace }
+import ./loops { Loop, NetworkLink, Pace, max_span }
 
 pub type Schedule {
   pub readonly links: List<NetworkLink>,

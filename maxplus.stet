@@ -17,6 +17,7 @@ part parts/long_run
 part parts/networks
 part parts/network_cycles
 part parts/timetables
+part parts/running
 part proofs/algebra
 part proofs/bounds
 part proofs/karp

@@ -19,6 +19,18 @@ data Hold {
 // The longest hold on each event that has one.
 type Holds = Map<Size, Hold>
 
+// Returns the earliest times that meet the links that have been added, and aren't before these. An
+// event gets none if nothing that it waits for has a time.
+pub fn Schedule.earliest(self, ready: [Integer?]) -> List<Integer?> {
+  var starts = List<Hold>()
+  for event, entry in ready {
+    if entry is some(time) { starts.push(Hold { event, by: time.sub(@offsets[event]) }) }
+  }
+
+  holds = @spread(starts, only_later: false)
+  List.filled_by(ready.size, event => holds.get(event).map(hold => @offsets[event].add(hold.by)))
+}
+
 // Passes these holds on along the links that have been added. With `only_later`, it drops any hold
 // that the event's offset already meets.
 fn Schedule.spread(self, starts: [Hold], only_later: Bool) -> Holds {

@@ -5,7 +5,13 @@ part of maxplus
 pub type NetworkLink = loops.NetworkLink
 pub type Loop = loops.Loop
 
-pub type Network { pub readonly event_count: Size, pub readonly links: List<NetworkLink> }
+pub type Network {
+  pub readonly event_count: Size,
+  pub readonly links: List<NetworkLink>,
+
+  // It meets the links that stay within a round, which shows that they have no deadlock.
+  one_round: Schedule,
+}
   claim are_valid(@links, @event_count)
 
 // These aren't cases of `Problem`, since a caller's match on that would then have to cover them.
@@ -15,6 +21,7 @@ pub type NetworkProblem =
   | span_out_of_range(Size, Int)
   | deadlock(Loop)
   | period_too_short(Loop)
+  | size_mismatch(Size, Size)
   | overflow
 
 NetworkProblem is Shown {
@@ -27,6 +34,7 @@ NetworkProblem is Shown {
         "links {found.links} make events {found.events} wait for each other forever"
       :period_too_short(found) =>
         "links {found.links} through events {found.events} need a longer period"
+      :size_mismatch(expected, found) => Problem.size_mismatch(expected, found).text()
       :overflow => Problem.overflow.text()
     }
   }
@@ -43,7 +51,7 @@ pub fn Network.from_links(event_count: Size, links: [NetworkLink]) -> Network fa
   var one_round = Schedule(event_count, links, loops.Pace { delay: 0, span: 1 })
   if one_round.add_all(longest_span: 0) is some(found) { fail :deadlock(found) }
 
-  Network { event_count, links }
+  Network { event_count, links, one_round }
 }
 
 // The work is done in integers of any size, so that only a number in the answer can be too large.

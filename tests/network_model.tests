@@ -1,7 +1,7 @@
 // A slow, plain model of a network, written from the ticket's words.
 
 import maxplus { Loop, Network, NetworkLink }
-import ./helpers { Small, least, most }
+import ./helpers { Side, Small, least, most }
 
 pub type Event = Int where 0 <= it <= 4
 pub type EventCount = Int where 1 <= it <= 5
@@ -84,4 +84,42 @@ pub fn Sketch.offsets(self, period: Int) -> List<i128> {
   }
 
   offsets
+}
+
+// Generated times for up to 5 rounds. An entry only counts if its flag is set, so most are absent.
+pub data Table { round_count: Side, drawn: [[(Small?, Bool); 5]; 5] }
+
+pub fn Sketch.rows(self, table: Table) -> List<List<Int?>> {
+  table.drawn[..table.round_count].map(row => {
+    row[..@event_count].map(((time, counts)) => if counts {
+      time.map(t => @number(t))
+    } else {
+      none
+    })
+  })
+}
+
+// Holds events back until every link is met in every round.
+pub fn Sketch.times(self, releases: [List<Int?>]) -> List<List<i128?>> {
+  var times = widened(releases)
+  for round in 0..times.size {
+    for _ in 0..@event_count {
+      for link in @links() {
+        if link.span <= round and times[round - link.span][link.from] is some(time) {
+          arrival = time + link.delay
+          times[round][link.to] = max(times[round][link.to] else arrival, arrival)
+        }
+      }
+    }
+  }
+
+  times
+}
+
+pub fn widened(rows: [List<Int?>]) -> List<List<i128?>> {
+  rows.map(row => row.map(entry => entry.map(time => i128(time))))
+}
+
+pub fn is_too_large(rows: [List<i128?>]) -> Bool {
+  rows.any(row => row.any(entry => entry is some(time) and Int.of(time) is none))
 }

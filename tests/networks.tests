@@ -73,5 +73,6 @@ test "a network's problem says what's wrong" {
     == "links [4, 2] make events [0, 1] wait for each other forever"
   expect "{NetworkProblem.period_too_short(Loop { links: [4, 2], events: [0, 1] })}"
     == "links [4, 2] through events [0, 1] need a longer period"
+  expect "{NetworkProblem.size_mismatch(3, 2)}" == "expected a size of 3, but found 2"
   expect "{NetworkProblem.overflow}" == "the answer doesn't fit in an Int"
 }

@@ -18,6 +18,7 @@ part parts/networks
 part parts/network_cycles
 part parts/timetables
 part parts/running
+part parts/working_back
 part proofs/algebra
 part proofs/bounds
 part proofs/karp

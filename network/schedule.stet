@@ -36,6 +36,18 @@ pub fn Schedule.new(event_count: Size, links: [NetworkLink], pace: Pace) -> Sche
   }
 }
 
+// Turns every link around. With the offsets negated, each has the same slack as before.
+pub fn Schedule.reversed(self) -> Schedule {
+  links = @links.map(link => NetworkLink { ..link, from: link.to, to: link.from })
+  Schedule {
+    links,
+    pace: @pace,
+    offsets: @offsets.map(offset => offset.neg()),
+    is_added: @is_added,
+    outgoing: outgoing_links(@offsets.size, links),
+  }
+}
+
 fn outgoing_links(event_count: Size, links: [NetworkLink]) -> List<List<Size>> {
   var outgoing = List.filled(event_count, List<Size>())
   for number, link in links { outgoing[link.from].push(number) }

@@ -116,6 +116,23 @@ pub fn Sketch.times(self, releases: [List<Int?>]) -> List<List<i128?>> {
   times
 }
 
+// Brings deadlines forward until they leave time for every link into every round.
+pub fn Sketch.latest(self, deadlines: [List<Int?>]) -> List<List<i128?>> {
+  var latest = widened(deadlines)
+  for round in reverse 0..latest.size {
+    for _ in 0..@event_count {
+      for link in @links() {
+        if round + link.span < latest.size and latest[round + link.span][link.to] is some(due) {
+          start = due - link.delay
+          latest[round][link.from] = min(latest[round][link.from] else start, start)
+        }
+      }
+    }
+  }
+
+  latest
+}
+
 pub fn widened(rows: [List<Int?>]) -> List<List<i128?>> {
   rows.map(row => row.map(entry => entry.map(time => i128(time))))
 }

@@ -24,7 +24,7 @@ part proofs/bounds
 part proofs/karp
 part proofs/growth
 
-import big { Integer }
+import ./network/whole { Whole }
 import ./fraction { is_sum_of_ints }
 import ./network/loops { are_valid, max_span }
 import ./network/schedule { Schedule, slowest_loop }

@@ -7,8 +7,8 @@
 part search
 part slowest
 
-import big { Integer }
 import random
+import ./whole { Whole, zero }
 import ./loops { Loop, NetworkLink, Pace, max_span }
 
 pub type Schedule {
@@ -16,7 +16,7 @@ pub type Schedule {
   pub readonly pace: Pace,
 
   // Each event's offset, multiplied by the pace's span. Even an i128 can be too small for that.
-  pub readonly offsets: List<Integer>,
+  pub readonly offsets: List<Whole>,
 
   // Whether each link has been added. The offsets meet all those that have.
   pub readonly is_added: List<Bool>,
@@ -30,7 +30,7 @@ pub fn Schedule.new(event_count: Size, links: [NetworkLink], pace: Pace) -> Sche
   Schedule {
     links,
     pace,
-    offsets: List.filled(event_count, Integer.from_int(0)),
+    offsets: List.filled(event_count, zero),
     is_added: List.filled(links.size, false),
     outgoing: outgoing_links(event_count, links),
   }
@@ -42,7 +42,7 @@ pub fn Schedule.reversed(self) -> Schedule {
   Schedule {
     links,
     pace: @pace,
-    offsets: @offsets.map(offset => offset.neg()),
+    offsets: @offsets.map(offset => zero.minus(offset)),
     is_added: @is_added,
     outgoing: outgoing_links(@offsets.size, links),
   }
@@ -56,7 +56,7 @@ fn outgoing_links(event_count: Size, links: [NetworkLink]) -> List<List<Size>> {
 
 // Adds each link that spans no more than this, or stops at a loop of them that's too slow.
 pub fn Schedule.add_all(edit self, longest_span: Int) -> Loop? {
-  for number in shuffled_numbers(@links) {
+  for number in shuffled_numbers(@offsets.size, @links) {
     if @links[number].span > longest_span { continue }
     if @add(number) is some(too_slow) { return too_slow }
   }
@@ -64,14 +64,17 @@ pub fn Schedule.add_all(edit self, longest_span: Int) -> Loop? {
   none
 }
 
-// Adding a chain from its far end would move all of it for each link. In a shuffled order, few
-// links move much. The seed comes from the numbering, so that no one numbering undoes the shuffle.
-fn shuffled_numbers(links: [NetworkLink]) -> List<Size> {
+// Adding a chain from its far end would move all of it for each link. So the events take turns in a
+// shuffled order, and a link comes once both of its ends have. That keeps long chains in pieces
+// until late. The seed comes from the numbering, so that no one numbering undoes the shuffle.
+fn shuffled_numbers(event_count: Size, links: [NetworkLink]) -> List<Size> {
   var rng = random.new(0)
   for link in links { rng = random.new(i128(rng.next()) + link.from) }
 
+  turns = List<Int>.filled_by(event_count, _ => rng.below(Int.max_value()))
   var numbers = List<Size>.filled_by(links.size, number => number)
   rng.shuffle(edit numbers)
+  numbers.sort_by_int(number => max(turns[links[number].from], turns[links[number].to]))
   numbers
 }
 
@@ -79,18 +82,18 @@ fn shuffled_numbers(links: [NetworkLink]) -> List<Size> {
 // nothing, and returns the loop through that link that's furthest behind the pace.
 fn Schedule.add(edit self, number: Size) -> Loop? {
   link = @links[number]
-  holds = @spread([Hold { event: link.to, by: @slack(number).neg() }], only_later: true)
+  holds = @spread([Hold { event: link.to, by: zero.minus(@slack(number)) }], only_later: true)
   if holds.has(link.from) { return Loop.along(@links, @path_closed_by(number, holds)) }
 
-  for event, hold in holds { @offsets[event] = @offsets[event].add(hold.by) }
+  for event, hold in holds { @offsets[event] = @offsets[event].plus(hold.by) }
   @is_added[number] = true
   none
 }
 
 // The time that a link has to spare, multiplied by the pace's span. It's negative if it isn't met.
-pub fn Schedule.slack(self, number: Size) -> Integer {
+pub fn Schedule.slack(self, number: Size) -> Whole {
   link = @links[number]
-  @offsets[link.to].sub(@offsets[link.from]).sub(Integer.from_i128(@pace.gap(link)))
+  @offsets[link.to].minus(@offsets[link.from]).minus(Whole.of(@pace.gap(link)))
 }
 
 // Returns the links along which this link's `from` was held up, followed by the link itself.

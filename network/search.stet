@@ -9,7 +9,7 @@ part of schedule
 // An event has to happen at least `by` after its offset.
 data Hold {
   event: Size,
-  by: Integer,
+  by: Whole,
 
   // How many links have passed it on, and the last of those, if there are any.
   depth: Size = 0,
@@ -21,14 +21,14 @@ type Holds = Map<Size, Hold>
 
 // Returns the earliest times that meet the links that have been added, and aren't before these. An
 // event gets none if nothing that it waits for has a time.
-pub fn Schedule.earliest(self, ready: [Integer?]) -> List<Integer?> {
+pub fn Schedule.earliest(self, ready: [Whole?]) -> List<Whole?> {
   var starts = List<Hold>()
   for event, entry in ready {
-    if entry is some(time) { starts.push(Hold { event, by: time.sub(@offsets[event]) }) }
+    if entry is some(time) { starts.push(Hold { event, by: time.minus(@offsets[event]) }) }
   }
 
   holds = @spread(starts, only_later: false)
-  List.filled_by(ready.size, event => holds.get(event).map(hold => @offsets[event].add(hold.by)))
+  List.filled_by(ready.size, event => holds.get(event).map(hold => @offsets[event].plus(hold.by)))
 }
 
 // Passes these holds on along the links that have been added. With `only_later`, it drops any hold
@@ -36,7 +36,7 @@ pub fn Schedule.earliest(self, ready: [Integer?]) -> List<Integer?> {
 fn Schedule.spread(self, starts: [Hold], only_later: Bool) -> Holds {
   var holds = Holds(), waiting = Heap<Hold>()
   for start in starts {
-    if start.by.sign() > 0 or not only_later { waiting.push(start, is_longer) }
+    if start.by.is_above(zero) or not only_later { waiting.push(start, is_longer) }
   }
 
   while waiting.pop(is_longer) is some(hold) {
@@ -46,8 +46,8 @@ fn Schedule.spread(self, starts: [Hold], only_later: Bool) -> Holds {
       event = Size(@links[number].to)
       if not @is_added[number] or holds.has(event) { continue }
 
-      by = hold.by.sub(@slack(number))
-      if by.sign() > 0 or not only_later {
+      by = hold.by.minus(@slack(number))
+      if by.is_above(zero) or not only_later {
         waiting.push(Hold { event, by, depth: hold.depth + 1, link: number }, is_longer)
       }
     }
@@ -58,4 +58,4 @@ fn Schedule.spread(self, starts: [Hold], only_later: Bool) -> Holds {
   holds
 }
 
-fn is_longer(a: Hold, b: Hold) -> Bool { a.by.compare(b.by) > 0 }
+fn is_longer(a: Hold, b: Hold) -> Bool { a.by.is_above(b.by) }

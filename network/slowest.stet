@@ -13,7 +13,7 @@ pub fn slowest_loop(event_count: Size, links: [NetworkLink]) -> Loop? {
   var slowest = try schedule.add_all(longest_span: max_span)
 
   schedule = Schedule(event_count, links, Pace.along(links, slowest.links))
-  for number in shuffled_numbers(links) {
+  for number in shuffled_numbers(event_count, links) {
     while schedule.add(number) is some(slower) {
       schedule.slow_to(Pace.along(links, slower.links))
       slowest = slower
@@ -26,13 +26,6 @@ pub fn slowest_loop(event_count: Size, links: [NetworkLink]) -> Loop? {
 // Keeps the offsets, rounded down to the new pace's unit. Each link's gap is a whole number of
 // those, so a link that was met still is.
 fn Schedule.slow_to(edit self, pace: Pace) {
-  @offsets = @offsets.map(offset => divided(offset.mul_int(pace.span), @pace.span))
+  @offsets = @offsets.map(offset => offset.scaled(pace.span, @pace.span))
   @pace = pace
-}
-
-// An Integer's own division is recursive, which `must not panic` rules out.
-fn divided(number: Integer, divisor: Size) -> Integer {
-  division = number.magnitude.long_div_rem(big.Nat.from_u64(u64(divisor)))
-    else panic("a pace that a loop sets has a span")
-  division.quotient.to_integer()
 }

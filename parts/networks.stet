@@ -55,4 +55,4 @@ pub fn Network.from_links(event_count: Size, links: [NetworkLink]) -> Network fa
 }
 
 // The work is done in integers of any size, so that only a number in the answer can be too large.
-fn as_int(number: Integer) -> Int fails NetworkProblem { number.to_int() else fail :overflow }
+fn as_int(number: Whole) -> Int fails NetworkProblem { number.to_int() else fail :overflow }

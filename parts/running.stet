@@ -12,21 +12,21 @@ pub fn Network.run(self, releases: [List<Int?>]) -> List<List<Int?>> fails Netwo
   @exact_times(releases).map(row => row.map(time => time.map(as_int)))
 }
 
-fn Network.exact_times(self, releases: [List<Int?>]) -> List<List<Integer?>> {
-  var times = List<List<Integer?>>()
+fn Network.exact_times(self, releases: [List<Int?>]) -> List<List<Whole?>> {
+  var times = List<List<Whole?>>()
   for row in releases { times.push(@one_round.earliest(@ready_times(row, times))) }
   times
 }
 
 // When each event of the next round could happen, if it had no links within that round.
-fn Network.ready_times(self, releases: [Int?], earlier: [List<Integer?>]) -> List<Integer?> {
-  var ready = releases.map(release => release.map(Integer.from_int))
+fn Network.ready_times(self, releases: [Int?], earlier: [List<Whole?>]) -> List<Whole?> {
+  var ready = releases.map(release => release.map(time => Whole.of(time)))
   for link in @links {
     if not (1 <= link.span <= earlier.size) { continue }
 
     time = earlier[earlier.size - link.span][link.from] else continue
-    arrival = time.add_int(link.delay)
-    if ready[link.to] is some(known) and known.compare(arrival) >= 0 { continue }
+    arrival = time.plus(Whole.of(link.delay))
+    if ready[link.to] is some(known) and not arrival.is_above(known) { continue }
     ready[link.to] = arrival
   }
 

@@ -1,0 +1,117 @@
+// Makes each call on networks of 5,000 events and up to 20,000 links, with 100 rounds. Their
+// answers are known by construction, and each call has to take under ten seconds.
+
+import maxplus { Deadline, Network, NetworkLink }
+import random
+
+const event_count = 5000
+const round_count = 100
+const last = event_count - 1
+
+fn check(name: Str, is_right: Bool) {
+  if not is_right { panic("wrong answer: {name}") }
+}
+
+fn timed<T>(name: Str, call: fn() -> T fails maxplus.NetworkProblem) -> T {
+  began = Clock.monotonic()
+  answer = call()
+  took = Clock.monotonic() - began
+  if took >= 10s { panic("too slow: {name} took {took}") }
+  answer
+}
+
+// This is the ticket's case 8.
+fn check_ring() {
+  var links = List.filled_by(last, to => NetworkLink { from: to + 1, to, delay: 1, span: 0 })
+  links.push(NetworkLink { from: 0, to: last, delay: 1, span: 3 })
+  ring = timed("ring", () => Network.from_links(event_count, links))
+
+  cycle = timed("ring's cycle", () => ring.critical_cycle()) else panic("the ring is a loop")
+  check("ring's cycle", "{cycle.time}" == "5000/3" and cycle.links.size == event_count)
+
+  timetable = timed("ring's timetable", () => ring.timetable(1667))
+  check("ring's offsets", timetable.offsets == List.filled_by(event_count, event => last - event))
+  check("ring's slacks", timetable.slacks == List.filled(last, 0) + [1])
+
+  var releases = List.filled(round_count, List<Int?>.filled(event_count, none))
+  releases[0][last] = 0
+  times = timed("ring's run", () => ring.run(releases))
+  check("ring's run", times[99][0] == 169_999 and times[98].all(time => time is none))
+}
+
+// Each place on a ring has a link to the next four, and a skip saves a little time. So nearly every
+// link that's added moves all that's after it, which makes this the slowest shape that's known.
+fn band(event_at: [Int], step: Int, closing_span: Int) -> List<NetworkLink> {
+  var links = List<NetworkLink>()
+  for place in reverse 0..event_count {
+    for skip in reverse 0..4 {
+      to = place + 1 + skip
+      links.push(NetworkLink {
+        from: event_at[place],
+        to: event_at[to % event_count],
+        delay: step + skip * (step - 7),
+        span: if to > last { closing_span } else { 0 },
+      })
+    }
+  }
+
+  links
+}
+
+fn check_band(event_at: [Int], step: Int) {
+  network = timed("band", () => Network.from_links(event_count, band(event_at, step, 1)))
+  lap = step * event_count
+
+  cycle = timed("band's cycle", () => network.critical_cycle()) else panic("the band has loops")
+  check("band's cycle", "{cycle.time}" == "{lap}" and cycle.links.size == event_count)
+
+  timetable = timed("band's timetable", () => network.timetable(lap))
+  var releases = List.filled(round_count, List<Int?>.filled(event_count, 0))
+  var deadlines = List.filled(round_count, List.filled(event_count, Deadline.by(0)))
+  times = timed("band's run", () => network.run(releases))
+  latest = timed("band's latest times", () => network.latest_times(deadlines))
+  for place, event in event_at {
+    check("band's offsets", timetable.offsets[event] == place * step)
+    for round in 0..round_count {
+      check("band's run", times[round][event] == round * lap + place * step)
+      check(
+        "band's latest times",
+        latest[round][event] == :by((round - 99) * lap + (place - last) * step),
+      )
+    }
+  }
+
+  _ = timed(
+    "band's short period",
+    () => network.timetable(lap - 1),
+  ) catch :period_too_short(named) {
+    check("band's short period", named.links == cycle.links)
+    return
+  }
+
+  panic("a period below the cycle time was allowed")
+}
+
+fn check_deadlock(event_at: [Int]) {
+  _ = timed(
+    "deadlock",
+    () => Network.from_links(event_count, band(event_at, 7, 0)),
+  ) catch :deadlock(named) {
+    check("deadlock", named.events[0] == named.events.min() and named.links.size >= event_count / 4)
+    return
+  }
+
+  panic("a deadlock was allowed")
+}
+
+fn main() {
+  check_ring()
+
+  forward = List<Int>.filled_by(event_count, event => event)
+  var shuffled = copy forward, rng = random.new(1)
+  rng.shuffle(edit shuffled)
+  check_band(forward, 10)
+  check_band(forward.reversed(), 1 << 44)
+  check_band(shuffled, 1000)
+  check_deadlock(shuffled)
+}

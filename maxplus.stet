@@ -23,10 +23,13 @@ part proofs/algebra
 part proofs/bounds
 part proofs/karp
 part proofs/growth
+part proofs/networks
 
 import ./network/whole { Whole }
 import ./fraction { is_sum_of_ints }
-import ./network/loops { are_valid, max_span }
+import ./network/loops {
+  are_valid, delay_of, has_no_deadlock, is_closed, is_loop_of, is_slowest, max_span, span_of,
+}
 import ./network/schedule { Schedule, slowest_loop }
 
 pub type Fraction = fraction.Fraction

@@ -7,7 +7,7 @@
 must not panic
 must terminate
 
-import maxplus { Deadline, Fraction, Link, Matrix, Problem }
+import maxplus { Deadline, Fraction, Link, Matrix, Network, NetworkLink, NetworkProblem, Problem }
 
 pub fn make(row_count: Size, column_count: Size, rows: List<List<Int?>>, links: [Link]) {
   _ = Matrix.unlinked(row_count, column_count)
@@ -37,6 +37,22 @@ pub fn schedule(matrix: Matrix, starts: [Int?], deadlines: [Deadline]) {
   _ = matrix.latest_starts(deadlines) catch _ {}
   _ = matrix.critical_cycle() catch _ {}
 }
+
+pub fn plan(
+  event_count: Size,
+  links: [NetworkLink],
+  period: Int,
+  releases: [List<Int?>],
+  deadlines: [List<Deadline>],
+) {
+  network = Network.from_links(event_count, links) catch _ { return }
+  _ = network.critical_cycle() catch _ {}
+  _ = network.timetable(period) catch _ {}
+  _ = network.run(releases) catch _ {}
+  _ = network.latest_times(deadlines) catch _ {}
+}
+
+pub fn explain(problem: NetworkProblem) -> Text { "{problem}" }
 
 pub fn inspect(a: Fraction, b: Fraction, deadline: Deadline, problem: Problem) -> Text {
   _ = deadline.time()

@@ -6,10 +6,16 @@
 
 part search
 part slowest
+part proofs/schedule
+part proofs/search
+part proofs/slowest
 
 import random
 import ./whole { Whole, zero }
-import ./loops { Loop, NetworkLink, Pace, max_span }
+import ./loops {
+  Loop, NetworkLink, Pace, are_valid, delay_of, has_no_deadlock, is_closed, is_loop_of, is_path,
+  is_slowest, is_valid, max_span, repeats_no_event, span_of,
+}
 
 pub type Schedule {
   pub readonly links: List<NetworkLink>,
@@ -24,9 +30,19 @@ pub type Schedule {
   // The numbers of the links that come from each event.
   outgoing: List<List<Size>>,
 }
+  claim are_valid(@links, @offsets.size) and @is_added.size == @links.size
+  claim @outgoing.size == @offsets.size and are_outgoing(@links, @outgoing)
+  claim every number, link in @links {
+    if @is_added[number] { slack_of(link, @offsets, @pace) >= 0 }
+  }
 
 // Returns a schedule in which every offset is 0, and no link has been added yet.
 pub fn Schedule.new(event_count: Size, links: [NetworkLink], pace: Pace) -> Schedule {
+  proved require are_valid(links, event_count)
+  claim result.links == links and result.pace == pace and result.offsets.size == event_count
+  claim every offset in result.offsets { offset.value() == 0 }
+  claim every is_added in result.is_added { not is_added }
+
   Schedule {
     links,
     pace,
@@ -38,6 +54,11 @@ pub fn Schedule.new(event_count: Size, links: [NetworkLink], pace: Pace) -> Sche
 
 // Turns every link around. With the offsets negated, each has the same slack as before.
 pub fn Schedule.reversed(self) -> Schedule {
+  claim result.links == @links.map(link => NetworkLink { ..link, from: link.to, to: link.from })
+  claim result.pace == @pace
+    and result.is_added == @is_added
+    and result.offsets.size == @offsets.size
+
   links = @links.map(link => NetworkLink { ..link, from: link.to, to: link.from })
   Schedule {
     links,
@@ -49,14 +70,38 @@ pub fn Schedule.reversed(self) -> Schedule {
 }
 
 fn outgoing_links(event_count: Size, links: [NetworkLink]) -> List<List<Size>> {
+  proved require are_valid(links, event_count)
+  claim result.size == event_count and are_outgoing(links, result)
+
   var outgoing = List.filled(event_count, List<Size>())
-  for number, link in links { outgoing[link.from].push(number) }
+  for number, link in links {
+    invariant outgoing.size == event_count and are_outgoing(links[..number], outgoing)
+
+    outgoing[link.from].push(number)
+  }
+
   outgoing
 }
 
 // Adds each link that spans no more than this, or stops at a loop of them that's too slow.
 pub fn Schedule.add_all(edit self, longest_span: Int) -> Loop? {
-  for number in shuffled_numbers(@offsets.size, @links) {
+  proved require every is_added in @is_added { not is_added }
+  claim @links == old @links and @pace == old @pace and @offsets.size == old @offsets.size
+  claim if result is some(found) {
+    @is_too_slow(found) and every number in found.links { @links[number].span <= longest_span }
+  } else {
+    every number, link in @links { @is_added[number] == (link.span <= longest_span) }
+  }
+
+  numbers = shuffled_numbers(@offsets.size, @links)
+  for at, number in numbers {
+    invariant @links == old @links and @pace == old @pace and @offsets.size == old @offsets.size
+    invariant every other, link in @links {
+      if @is_added[other] { link.span <= longest_span }
+    }
+
+    invariant every done in numbers[..at] { @is_added[done] or @links[done].span > longest_span }
+
     if @links[number].span > longest_span { continue }
     if @add(number) is some(too_slow) { return too_slow }
   }
@@ -68,6 +113,10 @@ pub fn Schedule.add_all(edit self, longest_span: Int) -> Loop? {
 // shuffled order, and a link comes once both of its ends have. That keeps long chains in pieces
 // until late. The seed comes from the numbering, so that no one numbering undoes the shuffle.
 fn shuffled_numbers(event_count: Size, links: [NetworkLink]) -> List<Size> {
+  proved require are_valid(links, event_count)
+  claim every number in result { number < links.size }
+  claim every number in 0..links.size { result.has(number) }
+
   var rng = random.new(0)
   for link in links { rng = random.new(i128(rng.next()) + link.from) }
 
@@ -81,25 +130,94 @@ fn shuffled_numbers(event_count: Size, links: [NetworkLink]) -> List<Size> {
 // Moves events as little as it takes to meet one more link. If that can't be done, it changes
 // nothing, and returns the loop through that link that's furthest behind the pace.
 fn Schedule.add(edit self, number: Size) -> Loop? {
-  link = @links[number]
-  holds = @spread([Hold { event: link.to, by: zero.minus(@slack(number)) }], only_later: true)
-  if holds.has(link.from) { return Loop.along(@links, @path_closed_by(number, holds)) }
+  proved require number < @links.size
+  claim @links == old @links and @pace == old @pace and @offsets.size == old @offsets.size
+  claim every event, offset in @offsets { offset.value() >= (old @offsets)[event].value() }
+  claim if result is some(found) {
+    @is_added == old @is_added
+      and @is_too_slow(found)
+      and every other in found.links { other == number or @is_added[other] }
+  } else {
+    @is_added == (old @is_added).with_item_at(number, true)
+  }
 
-  for event, hold in holds { @offsets[event] = @offsets[event].plus(hold.by) }
+  link = @links[number]
+  starts = [Hold { event: link.to, by: zero.minus(@slack(number)) }]
+  holds = @spread(starts, only_later: true)
+  if holds.has(link.from) {
+    path = @path_closed_by(number, holds, proof_only(starts[0]))
+    proof closed_path_is_too_slow(self, starts[0], holds, path)
+    return Loop.along(@links, path)
+  }
+
+  hold_up(edit @offsets, holds)
   @is_added[number] = true
   none
 }
 
+fn hold_up(edit offsets: [Whole], holds: Holds) {
+  proved require every event, _ in holds { 0 <= event < offsets.size }
+  claim every event, offset in offsets {
+    offset.value() == (old offsets)[event].value() + (holds.get(event)?.by.value() else 0)
+  }
+
+  for event, hold in holds {
+    invariant every other, offset in offsets {
+      offset.value()
+        == (old offsets)[other].value()
+          + if holds.get(other) is some(done) and not _rest.has(other) {
+            done.by.value()
+          } else {
+            0
+          }
+    }
+
+    offsets[event] = offsets[event].plus(hold.by)
+  }
+}
+
 // The time that a link has to spare, multiplied by the pace's span. It's negative if it isn't met.
 pub fn Schedule.slack(self, number: Size) -> Whole {
+  proved require number < @links.size
+  claim result.value() == @slack_at(number)
+
   link = @links[number]
   @offsets[link.to].minus(@offsets[link.from]).minus(Whole.of(@pace.gap(link)))
 }
 
 // Returns the links along which this link's `from` was held up, followed by the link itself.
-fn Schedule.path_closed_by(self, number: Size, holds: Holds) -> List<Size> {
+fn Schedule.path_closed_by(self, number: Size, holds: Holds, start: ProofOnly<Hold>) -> List<Size> {
+  proved require number < @links.size and holds.has(@links[number].from)
+  proved require @are_traced([start], holds, true)
+  claim 1 <= result.size <= holds.size and result[result.size - 1] == number
+  claim @leads_back(result, holds, 0)
+
   depth = holds[@links[number].from].depth
   var path = List<Size>.filled(depth + 1, number)
-  for step in reverse 0..depth { path[step] = holds[@links[path[step + 1]].from].link }
+  for step in reverse 0..depth {
+    invariant path.size == depth + 1 and path[depth] == number and @leads_back(path, holds, step)
+
+    path[step] = holds[@links[path[step + 1]].from].link
+  }
+
   path
+}
+
+pub spec fn Schedule.slack_at(self, number: Int) -> Int {
+  require 0 <= number < @links.size
+
+  slack_of(@links[number], @offsets, @pace)
+}
+
+spec fn slack_of(link: NetworkLink, offsets: [Whole], pace: Pace) -> Int {
+  require 0 <= link.from < offsets.size, 0 <= link.to < offsets.size
+
+  offsets[link.to].value() - offsets[link.from].value() - pace.gap_of(link)
+}
+
+// A loop that's found also has no more links than a Map has room for.
+pub spec fn Schedule.is_too_slow(self, found: Loop) -> Bool {
+  is_loop_of(@links, found)
+    and found.links.size <= 1 << 32
+    and @pace.excess(@links, found.links) > 0
 }

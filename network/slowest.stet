@@ -6,26 +6,77 @@
 
 part of schedule
 
-// Returns none if no loop spans a round. The links mustn't have a deadlock.
+// Returns none if no loop spans a round.
 pub fn slowest_loop(event_count: Size, links: [NetworkLink]) -> Loop? {
-  // This is quicker than any real pace, so every loop that spans a round is too slow for it.
-  var schedule = Schedule(event_count, links, Pace { delay: -1, span: 0 })
-  var slowest = try schedule.add_all(longest_span: max_span)
-
-  schedule = Schedule(event_count, links, Pace.along(links, slowest.links))
-  for number in shuffled_numbers(event_count, links) {
-    while schedule.add(number) is some(slower) {
-      schedule.slow_to(Pace.along(links, slower.links))
-      slowest = slower
+  proved require are_valid(links, event_count) and has_no_deadlock(links)
+  claim if result is some(found) {
+    is_loop_of(links, found) and found.links.size <= 1 << 32 and is_slowest(links, found.links)
+  } else {
+    every path: List<Size> {
+      if is_closed(links, path) { span_of(links, path) == 0 }
     }
   }
 
+  // This is quicker than any real pace, so every loop that spans a round is too slow for it.
+  var probe = Schedule(event_count, links, Pace { delay: -1, span: 0 })
+  first = probe.add_all(longest_span: max_span) else {
+    proof no_loop_is_too_slow(probe)
+    prove every path: List<Size> {
+      if is_closed(links, path) { span_of(links, path) == 0 }
+    } by {
+      loops.span_is_a_total(links, event_count, path)
+    }
+
+    return none
+  }
+
+  var slowest = first, schedule = Schedule(event_count, links, Pace.along(links, slowest.links))
+  numbers = shuffled_numbers(event_count, links)
+  for at, number in numbers {
+    invariant schedule.links == links and schedule.is_set_by(slowest)
+    invariant every done in numbers[..at] { schedule.is_added[done] }
+
+    schedule.add_slowing_down(number, edit slowest)
+  }
+
+  proof no_loop_is_too_slow(schedule)
   slowest
+}
+
+fn Schedule.add_slowing_down(edit self, number: Size, edit slowest: Loop) {
+  proved require number < @links.size and has_no_deadlock(@links) and @is_set_by(slowest)
+  claim @links == old @links and @is_set_by(slowest)
+  claim @is_added == (old @is_added).with_item_at(number, true)
+
+  loop {
+    invariant @links == old @links and @is_added == old @is_added and @is_set_by(slowest)
+    decreases headroom(@pace)
+
+    slowest = @add(number) else return
+    pace = Pace.along(@links, slowest.links)
+    proof slower_loop_spans_a_round(@links, @pace, slowest.links)
+    proof headroom_shrinks(@pace, pace)
+    @slow_to(pace)
+  }
 }
 
 // Keeps the offsets, rounded down to the new pace's unit. Each link's gap is a whole number of
 // those, so a link that was met still is.
 fn Schedule.slow_to(edit self, pace: Pace) {
-  @offsets = @offsets.map(offset => offset.scaled(pace.span, @pace.span))
+  proved require @pace.span >= 1
+    and pace.span >= 1
+    and @pace.delay * pace.span <= pace.delay * @pace.span
+  proved require every offset in @offsets { offset.value() >= 0 }
+  claim @links == old @links and @is_added == old @is_added and @pace == pace
+  claim every offset in @offsets { offset.value() >= 0 }
+
+  offsets = @offsets.map(offset => offset.scaled(pace.span, @pace.span))
+  prove every number, link in @links {
+    if @is_added[number] { slack_of(link, offsets, pace) >= 0 }
+  } by {
+    link_stays_met(link, @offsets, @pace, offsets, pace)
+  }
+
+  @offsets = offsets
   @pace = pace
 }

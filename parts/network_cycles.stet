@@ -7,6 +7,7 @@ pub data NetworkCycle { links: List<Size>, events: List<Size>, time: Fraction }
 
 // Returns the long-run time per round and a loop that sets it, or none if no loop spans a round.
 pub fn Network.critical_cycle(self) -> NetworkCycle? fails NetworkProblem {
+  proof one_round_rules_out_deadlock(self)
   slowest = try slowest_loop(@event_count, @links)
   pace = loops.Pace.along(@links, slowest.links)
   if not (i128(Int.min_value()) * pace.span <= pace.delay <= i128(Int.max_value()) * pace.span) {

@@ -13,6 +13,9 @@ pub type Network {
   one_round: Schedule,
 }
   claim are_valid(@links, @event_count)
+  claim @one_round.links == @links and @one_round.offsets.size == @event_count
+  claim @one_round.pace.delay == 0 and @one_round.pace.span == 1
+  claim every number, link in @links { @one_round.is_added[number] == (link.span == 0) }
 
 // These aren't cases of `Problem`, since a caller's match on that would then have to cover them.
 pub type NetworkProblem =

@@ -13,6 +13,8 @@ pub fn Network.run(self, releases: [List<Int?>]) -> List<List<Int?>> fails Netwo
 }
 
 fn Network.exact_times(self, releases: [List<Int?>]) -> List<List<Whole?>> {
+  proved require has_width(releases, @event_count)
+
   var times = List<List<Whole?>>()
   for row in releases { times.push(@one_round.earliest(@ready_times(row, times))) }
   times
@@ -20,6 +22,9 @@ fn Network.exact_times(self, releases: [List<Int?>]) -> List<List<Whole?>> {
 
 // When each event of the next round could happen, if it had no links within that round.
 fn Network.ready_times(self, releases: [Int?], earlier: [List<Whole?>]) -> List<Whole?> {
+  proved require releases.size == @event_count and every row in earlier { row.size == @event_count }
+  claim result.size == @event_count
+
   var ready = releases.map(release => release.map(time => Whole.of(time)))
   for link in @links {
     if not (1 <= link.span <= earlier.size) { continue }

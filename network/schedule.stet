@@ -87,6 +87,7 @@ fn outgoing_links(event_count: Size, links: [NetworkLink]) -> List<List<Size>> {
 pub fn Schedule.add_all(edit self, longest_span: Int) -> Loop? {
   proved require every is_added in @is_added { not is_added }
   claim @links == old @links and @pace == old @pace and @offsets.size == old @offsets.size
+  claim if (old self).is_earliest() { @is_earliest() }
   claim if result is some(found) {
     @is_too_slow(found) and every number in found.links { @links[number].span <= longest_span }
   } else {
@@ -96,6 +97,7 @@ pub fn Schedule.add_all(edit self, longest_span: Int) -> Loop? {
   numbers = shuffled_numbers(@offsets.size, @links)
   for at, number in numbers {
     invariant @links == old @links and @pace == old @pace and @offsets.size == old @offsets.size
+    invariant if (old self).is_earliest() { @is_earliest() }
     invariant every other, link in @links {
       if @is_added[other] { link.span <= longest_span }
     }
@@ -132,6 +134,7 @@ fn shuffled_numbers(event_count: Size, links: [NetworkLink]) -> List<Size> {
 fn Schedule.add(edit self, number: Size) -> Loop? {
   proved require number < @links.size
   claim @links == old @links and @pace == old @pace and @offsets.size == old @offsets.size
+  claim if (old self).is_earliest() { @is_earliest() }
   claim every event, offset in @offsets { offset.value() >= (old @offsets)[event].value() }
   claim if result is some(found) {
     @is_added == old @is_added
@@ -152,6 +155,15 @@ fn Schedule.add(edit self, number: Size) -> Loop? {
 
   hold_up(edit @offsets, holds)
   @is_added[number] = true
+  prove every other: Times {
+    if (old self).is_earliest() and @could_be_offsets(other) {
+      every event, offset in @offsets { is_no_later(offset.value(), other.of[event]) }
+    }
+  } by {
+    prove (old self).could_be_offsets(other)
+    holds_are_needed(old self, starts, holds, true, other.of)
+  }
+
   none
 }
 
@@ -220,4 +232,35 @@ pub spec fn Schedule.is_too_slow(self, found: Loop) -> Bool {
   is_loop_of(@links, found)
     and found.links.size <= 1 << 32
     and @pace.excess(@links, found.links) > 0
+}
+
+// A time of any size for each event, or none for an event that's before any time.
+pub spec data Times { of: List<Int?> }
+
+pub spec fn is_no_later(time: Int?, other: Int?) -> Bool {
+  if time is some(first) { other is some(second) and first <= second } else { true }
+}
+
+// The event at `to` is at least this long after the one at `from`.
+pub spec fn waits(from: Int?, delay: Int, to: Int?) -> Bool {
+  if from is some(first) { to is some(second) and first + delay <= second } else { true }
+}
+
+pub spec fn Schedule.is_met_by(self, times: [Int?]) -> Bool {
+  times.size == @offsets.size and every number, link in @links {
+    if @is_added[number] { waits(times[link.from], @pace.gap_of(link), times[link.to]) }
+  }
+}
+
+pub spec fn Schedule.could_be_offsets(self, other: Times) -> Bool {
+  @is_met_by(other.of) and every time in other.of { is_no_later(0, time) }
+}
+
+// No offset is below 0, or later than the links that have been added call for.
+pub spec fn Schedule.is_earliest(self) -> Bool {
+  (every offset in @offsets { offset.value() >= 0 }) and every other: Times {
+    if @could_be_offsets(other) {
+      every event, offset in @offsets { is_no_later(offset.value(), other.of[event]) }
+    }
+  }
 }

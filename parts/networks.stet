@@ -45,6 +45,35 @@ NetworkProblem is Shown {
 
 // Builds a network. Every link counts, even if several join the same two events.
 pub fn Network.from_links(event_count: Size, links: [NetworkLink]) -> Network fails NetworkProblem {
+  claim succeeds == (are_valid(links, event_count) and has_no_deadlock(links))
+  claim if succeeds { result.event_count == event_count and result.links == links }
+
+  // A refusal names the first bad link and its fault, or else a loop that's a deadlock.
+  claim if not are_valid(links, event_count) {
+    (fails :unknown_event(_, _)) or fails :span_out_of_range(_, _)
+  }
+
+  claim if fails :unknown_event(number, event) {
+    number < links.size
+      and are_valid(links[..number], event_count)
+      and (event == links[number].from or event == links[number].to)
+      and not (0 <= event < event_count)
+  }
+
+  claim if fails :span_out_of_range(number, span) {
+    number < links.size
+      and are_valid(links[..number], event_count)
+      and span == links[number].span
+      and not (0 <= span <= 1_000_000)
+  }
+
+  claim if fails and are_valid(links, event_count) {
+    fails :deadlock(named)
+      and is_loop_of(links, named)
+      and (every number in named.links { links[number].span == 0 })
+      and delay_of(links, named.links) > 0
+  }
+
   for number, link in links {
     if not (0 <= link.from < event_count) { fail :unknown_event(number, link.from) }
     if not (0 <= link.to < event_count) { fail :unknown_event(number, link.to) }
@@ -52,9 +81,14 @@ pub fn Network.from_links(event_count: Size, links: [NetworkLink]) -> Network fa
   }
 
   var one_round = Schedule(event_count, links, loops.Pace { delay: 0, span: 1 })
-  if one_round.add_all(longest_span: 0) is some(found) { fail :deadlock(found) }
+  if one_round.add_all(longest_span: 0) is some(found) {
+    proof loops.span_is_a_total(links, event_count, found.links)
+    fail :deadlock(found)
+  }
 
-  Network { event_count, links, one_round }
+  network = Network { event_count, links, one_round }
+  proof one_round_rules_out_deadlock(network)
+  network
 }
 
 // The work is done in integers of any size, so that only a number in the answer can be too large.

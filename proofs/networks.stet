@@ -14,3 +14,41 @@ proof fn one_round_rules_out_deadlock(network: Network) {
     schedule.added_links_keep_pace(network.one_round, path)
   }
 }
+
+proof fn plan_has_earliest_offsets(network: Network, period: Int, plan: Schedule, exact: Offsets) {
+  require plan.links == network.links, plan.offsets.size == network.event_count
+  require plan.pace.delay == period, plan.pace.span == 1
+  require plan.is_earliest(), every is_added in plan.is_added { is_added }
+  require exact.times == plan.offsets.map(offset => offset.value())
+  claim network.are_earliest_offsets(period, exact.times)
+  claim network.is_too_large(period, exact)
+    == ((any offset in plan.offsets { not fits(offset.value()) })
+      or any number in 0..plan.links.size { not fits(plan.slack_at(number)) })
+
+  prove every other: Offsets {
+    if network.are_offsets(period, other.times) {
+      every event, offset in exact.times { offset <= other.times[event] }
+    }
+  } by {
+    spec times = schedule.Times { of: other.times.map(time => some(time)) }
+    prove plan.could_be_offsets(times)
+  }
+}
+
+proof fn slowest_loop_decides(network: Network, slowest: [Size], period: Int) {
+  require is_closed(network.links, slowest), is_slowest(network.links, slowest)
+  claim every path: List<Size> {
+    if network.needs_longer(path, period) { network.needs_longer(slowest, period) }
+  } by {
+    mul_monotonic(
+      period * span_of(network.links, path) + 1,
+      delay_of(network.links, path),
+      span_of(network.links, slowest),
+    )
+  }
+}
+
+proof fn same_pace(delay: Int, span: Int, time: Fraction, period: Int) {
+  require span >= 1, time.numerator * span == delay * time.denominator
+  claim (period * span < delay) == (period * time.denominator < time.numerator)
+}

@@ -157,3 +157,43 @@ proof fn settling_is_safe(
   claim are_longest(holds, after)
   claim plan.are_complete(starts, holds, after, only_later)
 }
+
+// Any times that allow for the starts and meet the links allow for every hold.
+proof fn holds_are_needed(
+  plan: Schedule,
+  starts: [Hold],
+  holds: Holds,
+  only_later: Bool,
+  times: [Int?],
+) {
+  require plan.are_traced(starts, holds, only_later), plan.is_met_by(times)
+  require every start in starts { plan.allows_for(times, start) }
+  claim every _, hold in holds { plan.allows_for(times, hold) } by {
+    hold_is_needed(plan, starts, holds, only_later, times, hold)
+  }
+}
+
+proof fn hold_is_needed(
+  plan: Schedule,
+  starts: [Hold],
+  holds: Holds,
+  only_later: Bool,
+  times: [Int?],
+  hold: Hold,
+) {
+  require plan.are_traced(starts, holds, only_later), plan.is_met_by(times)
+  require every start in starts { plan.allows_for(times, start) }
+  require plan.is_traced(starts, holds, hold, only_later)
+  claim plan.allows_for(times, hold)
+  decreases hold.depth
+
+  if hold.depth > 0 and holds.get(plan.links[hold.link].from) is some(before) {
+    hold_is_needed(plan, starts, holds, only_later, times, before)
+  }
+}
+
+spec fn Schedule.allows_for(self, times: [Int?], hold: Hold) -> Bool {
+  times.size == @offsets.size
+    and 0 <= hold.event < times.size
+    and is_no_later(@offsets[hold.event].value() + hold.by.value(), times[hold.event])
+}

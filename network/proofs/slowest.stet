@@ -11,7 +11,7 @@ spec fn Schedule.is_set_by(self, slowest: Loop) -> Bool {
     and every offset in @offsets { offset.value() >= 0 }
 }
 
-proof fn no_loop_is_too_slow(plan: Schedule) {
+pub proof fn no_loop_is_too_slow(plan: Schedule) {
   require every is_added in plan.is_added { is_added }
   claim every path: List<Size> {
     if is_closed(plan.links, path) { plan.pace.excess(plan.links, path) <= 0 }

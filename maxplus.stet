@@ -24,13 +24,14 @@ part proofs/bounds
 part proofs/karp
 part proofs/growth
 part proofs/networks
+part proofs/running
 
-import ./network/whole { Whole }
+import ./network/whole { Whole, values }
 import ./fraction { is_sum_of_ints }
 import ./network/loops {
   are_valid, delay_of, has_no_deadlock, is_closed, is_loop_of, is_slowest, max_span, span_of,
 }
-import ./network/schedule { Schedule, slowest_loop }
+import ./network/schedule { Schedule, is_no_later, is_row_no_later, slowest_loop, waits }
 
 pub type Fraction = fraction.Fraction
 

@@ -11,7 +11,7 @@ part proofs/search
 part proofs/slowest
 
 import random
-import ./whole { Whole, zero }
+import ./whole { Whole, values, zero }
 import ./loops {
   Loop, NetworkLink, Pace, are_valid, delay_of, has_no_deadlock, is_closed, is_loop_of, is_path,
   is_slowest, is_valid, max_span, repeats_no_event, span_of,
@@ -241,6 +241,10 @@ pub spec fn is_no_later(time: Int?, other: Int?) -> Bool {
   if time is some(first) { other is some(second) and first <= second } else { true }
 }
 
+pub spec fn is_row_no_later(row: [Int?], other: [Int?]) -> Bool {
+  row.size == other.size and every event, time in row { is_no_later(time, other[event]) }
+}
+
 // The event at `to` is at least this long after the one at `from`.
 pub spec fn waits(from: Int?, delay: Int, to: Int?) -> Bool {
   if from is some(first) { to is some(second) and first + delay <= second } else { true }
@@ -249,6 +253,14 @@ pub spec fn waits(from: Int?, delay: Int, to: Int?) -> Bool {
 pub spec fn Schedule.is_met_by(self, times: [Int?]) -> Bool {
   times.size == @offsets.size and every number, link in @links {
     if @is_added[number] { waits(times[link.from], @pace.gap_of(link), times[link.to]) }
+  }
+}
+
+pub spec fn Schedule.are_earliest(self, ready: [Int?], times: [Int?]) -> Bool {
+  @is_met_by(times) and is_row_no_later(ready, times) and every other: Times {
+    if @is_met_by(other.of) and is_row_no_later(ready, other.of) {
+      is_row_no_later(times, other.of)
+    }
   }
 }
 

@@ -23,15 +23,20 @@ type Holds = Map<Int, Hold>
 // event gets none if nothing that it waits for has a time.
 pub fn Schedule.earliest(self, ready: [Whole?]) -> List<Whole?> {
   proved require ready.size == @offsets.size
-  claim result.size == ready.size
+  claim @are_earliest(values(ready), values(result))
 
   var starts = List<Hold>()
   for event, entry in ready {
+    invariant @are_starts(values(ready)[..event], starts)
+
     if entry is some(time) { starts.push(Hold { event, by: time.minus(@offsets[event]) }) }
   }
 
   holds = @spread(starts, only_later: false)
-  List.filled_by(ready.size, event => holds.get(event).map(hold => @offsets[event].plus(hold.by)))
+  times =
+    List.filled_by(ready.size, event => holds.get(event).map(hold => @offsets[event].plus(hold.by)))
+  proof holds_give_earliest(self, values(ready), starts, holds, values(times))
+  times
 }
 
 // Passes these holds on along the links that have been added. With `only_later`, it drops any hold

@@ -13,6 +13,10 @@ pub spec fn Whole.value(self) -> Int {
   }
 }
 
+pub spec fn values(row: List<Whole?>) -> List<Int?> {
+  row.map(entry => if entry is some(number) { some(number.value()) } else { none })
+}
+
 pub fn Whole.of(number: i128) -> Whole {
   claim result.value() == number
 

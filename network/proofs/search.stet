@@ -197,3 +197,46 @@ spec fn Schedule.allows_for(self, times: [Int?], hold: Hold) -> Bool {
     and 0 <= hold.event < times.size
     and is_no_later(@offsets[hold.event].value() + hold.by.value(), times[hold.event])
 }
+
+spec fn Schedule.are_starts(self, ready: [Int?], starts: [Hold]) -> Bool {
+  require ready.size <= @offsets.size
+
+  (every start in starts {
+    0 <= start.event < ready.size
+      and start.depth == 0
+      and ready[start.event] == @offsets[start.event].value() + start.by.value()
+  })
+    and every event, time in ready {
+      time is none or any start in starts { start.event == event }
+    }
+}
+
+proof fn holds_give_earliest(
+  plan: Schedule,
+  ready: [Int?],
+  starts: [Hold],
+  holds: Holds,
+  times: [Int?],
+) {
+  require ready.size == plan.offsets.size, times.size == ready.size, plan.are_starts(ready, starts)
+  require plan.are_traced(starts, holds, false), plan.are_complete(starts, holds, [], false)
+  require every event, time in times {
+    if holds.get(event) is some(hold) {
+      time == plan.offsets[event].value() + hold.by.value()
+    } else {
+      time is none
+    }
+  }
+
+  claim plan.are_earliest(ready, times)
+
+  prove plan.is_met_by(times)
+  prove is_row_no_later(ready, times)
+  prove every other: Times {
+    if plan.is_met_by(other.of) and is_row_no_later(ready, other.of) {
+      is_row_no_later(times, other.of)
+    }
+  } by {
+    holds_are_needed(plan, starts, holds, false, other.of)
+  }
+}

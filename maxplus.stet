@@ -25,6 +25,7 @@ part proofs/karp
 part proofs/growth
 part proofs/networks
 part proofs/running
+part proofs/working_back
 
 import ./network/whole { Whole, values }
 import ./fraction { is_sum_of_ints }

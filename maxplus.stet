@@ -26,6 +26,7 @@ part proofs/growth
 part proofs/networks
 part proofs/running
 part proofs/working_back
+part proofs/single_spans
 
 import ./network/whole { Whole, values }
 import ./fraction { is_sum_of_ints }

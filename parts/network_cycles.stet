@@ -69,3 +69,30 @@ pub proof fn too_short_means_below_cycle_time(network: Network, period: Int) {
 spec fn is_below(period: Int, answer: NetworkCycle?) -> Bool {
   answer is some(cycle) and period * cycle.time.denominator < cycle.time.numerator
 }
+
+// If every span is 1, the cycle time is that of the matrix with the same links.
+pub proof fn single_spans_match_matrix(network: Network, links: [Link]) {
+  require network.links
+    == links.map(link => NetworkLink { from: link.from, to: link.to, delay: link.delay, span: 1 })
+  claim if Matrix.from_links(network.event_count, links) returns matrix
+      and matrix.critical_cycle() returns theirs
+      and network.critical_cycle() returns ours {
+    ours?.time == theirs?.time
+  }
+
+  // Like the matrix's, it's never too large.
+  claim if network.critical_cycle() fails _ { false }
+
+  single_spans_fit(network)
+  if Matrix.from_links(network.event_count, links) returns matrix
+      and matrix.critical_cycle() returns theirs
+      and network.critical_cycle() returns ours {
+    prove has_same_links(network, matrix)
+    if theirs is some(cycle) { network_is_no_quicker(network, matrix, cycle) }
+    if ours is some(cycle) { matrix_has_loop(network, matrix, cycle.links, cycle.events) }
+    if theirs is some(their) and ours is some(our) {
+      network_is_no_quicker(network, matrix, their)
+      paces_agree(network, matrix, our, their)
+    }
+  }
+}

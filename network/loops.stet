@@ -39,10 +39,7 @@ pub fn Pace.along(links: [NetworkLink], path: [Size]) -> Pace {
   claim result.delay == delay_of(links, path) and result.span == span_of(links, path)
 
   var delay: i128 = 0, span = 0
-  for step, number in path {
-    invariant delay == delay_of(links, path[..step]) and span == span_of(links, path[..step])
-    invariant -(1 << 63) * step <= delay <= (1 << 63) * step and 0 <= span <= max_span * step
-
+  for number in path {
     delay += links[number].delay
     span += links[number].span
   }

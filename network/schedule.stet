@@ -74,11 +74,7 @@ fn outgoing_links(event_count: Size, links: [NetworkLink]) -> List<List<Size>> {
   claim result.size == event_count and are_outgoing(links, result)
 
   var outgoing = List.filled(event_count, List<Size>())
-  for number, link in links {
-    invariant outgoing.size == event_count and are_outgoing(links[..number], outgoing)
-
-    outgoing[link.from].push(number)
-  }
+  for number, link in links { outgoing[link.from].push(number) }
 
   outgoing
 }
@@ -96,8 +92,6 @@ pub fn Schedule.add_all(edit self, longest_span: Int) -> Loop? {
 
   numbers = shuffled_numbers(@offsets.size, @links)
   for at, number in numbers {
-    invariant @links == old @links and @pace == old @pace and @offsets.size == old @offsets.size
-    invariant if (old self).is_earliest() { @is_earliest() }
     invariant every other, link in @links {
       if @is_added[other] { link.span <= longest_span }
     }
@@ -160,7 +154,6 @@ fn Schedule.add(edit self, number: Size) -> Loop? {
       every event, offset in @offsets { is_no_later(offset.value(), other.of[event]) }
     }
   } by {
-    prove (old self).could_be_offsets(other)
     holds_are_needed(old self, starts, holds, true, other.of)
   }
 

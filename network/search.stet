@@ -48,8 +48,6 @@ fn Schedule.spread(self, starts: [Hold], only_later: Bool) -> Holds {
 
   var holds = Holds(), waiting = Queue { only_later }
   for at, start in starts {
-    invariant waiting.only_later == only_later
-    invariant every hold in waiting.items() { @is_traced(starts, holds, hold, only_later) }
     invariant every done in starts[..at] {
       is_covered(holds, waiting.items(), done.event, done.by.value(), only_later)
     }
@@ -58,11 +56,12 @@ fn Schedule.spread(self, starts: [Hold], only_later: Bool) -> Holds {
   }
 
   loop {
-    invariant waiting.only_later == only_later
+    // Each known hold is needed, all that it calls for is known or waiting, and none that's waiting
+    // is longer.
     invariant @are_traced(starts, holds, only_later)
-    invariant every hold in waiting.items() { @is_traced(starts, holds, hold, only_later) }
     invariant @are_complete(starts, holds, waiting.items(), only_later)
     invariant are_longest(holds, waiting.items())
+    invariant every hold in waiting.items() { @is_traced(starts, holds, hold, only_later) }
     decreases (@offsets.size - holds.size, waiting.items().size)
 
     proof one_hold_for_each_event(holds, @offsets.size)
@@ -88,7 +87,6 @@ fn Schedule.spread(self, starts: [Hold], only_later: Bool) -> Holds {
       waiting.items(),
       only_later,
     )
-    proof one_hold_for_each_event(holds, @offsets.size)
   }
 }
 
@@ -98,13 +96,6 @@ fn Schedule.pass_on(self, hold: Hold, holds: Holds, edit waiting: Queue) {
   claim @is_passed_on(hold, holds, (old waiting).items(), waiting.items(), waiting.only_later)
 
   for at, number in @outgoing[hold.event] {
-    invariant waiting.only_later == old waiting.only_later
-    invariant every item in (old waiting).items() { waiting.items().has(item) }
-    invariant every item in waiting.items() {
-      (old waiting).items().has(item)
-        or @follows(hold, item) and counts(item.by.value(), waiting.only_later)
-    }
-
     invariant every done in @outgoing[hold.event][..at] {
       @is_offered(hold, done, holds, waiting.items(), waiting.only_later)
     }

@@ -21,11 +21,6 @@ pub fn slowest_loop(event_count: Size, links: [NetworkLink]) -> Loop? {
   var probe = Schedule(event_count, links, Pace { delay: -1, span: 0 })
   first = probe.add_all(longest_span: max_span) else {
     proof no_loop_is_too_slow(probe)
-    prove every path: List<Size> {
-      if is_closed(links, path) { span_of(links, path) == 0 }
-    } by {
-      loops.span_is_a_total(links, event_count, path)
-    }
 
     return none
   }
@@ -33,7 +28,6 @@ pub fn slowest_loop(event_count: Size, links: [NetworkLink]) -> Loop? {
   var slowest = first, schedule = Schedule(event_count, links, Pace.along(links, slowest.links))
   numbers = shuffled_numbers(event_count, links)
   for at, number in numbers {
-    invariant schedule.links == links and schedule.is_set_by(slowest)
     invariant every done in numbers[..at] { schedule.is_added[done] }
 
     schedule.add_slowing_down(number, edit slowest)

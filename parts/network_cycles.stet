@@ -83,16 +83,11 @@ pub proof fn single_spans_match_matrix(network: Network, links: [Link]) {
   // Like the matrix's, it's never too large.
   claim if network.critical_cycle() fails _ { false }
 
-  single_spans_fit(network)
   if Matrix.from_links(network.event_count, links) returns matrix
       and matrix.critical_cycle() returns theirs
       and network.critical_cycle() returns ours {
-    prove has_same_links(network, matrix)
     if theirs is some(cycle) { network_is_no_quicker(network, matrix, cycle) }
     if ours is some(cycle) { matrix_has_loop(network, matrix, cycle.links, cycle.events) }
-    if theirs is some(their) and ours is some(our) {
-      network_is_no_quicker(network, matrix, their)
-      paces_agree(network, matrix, our, their)
-    }
+    if theirs is some(their) and ours is some(our) { paces_agree(network, matrix, our, their) }
   }
 }

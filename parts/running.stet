@@ -23,8 +23,6 @@ pub fn Network.run(self, releases: [List<Int?>]) -> List<List<Int?>> fails Netwo
   }
 
   times = @exact_times(releases)
-  spec exact = Rows { of: times.map(values) }
-  prove @is_run(releases, exact.of)
   as_ints(times)
 }
 
@@ -41,12 +39,12 @@ fn Network.exact_times(self, releases: [List<Int?>]) -> List<List<Whole?>> {
 
   var times = List<List<Whole?>>()
   for round, row in releases {
+    // No link leads to an earlier round, so the rounds that are done are final.
     invariant @is_run(releases[..round], times.map(values))
 
     ready = @ready_times(row, times)
     next = @one_round.earliest(ready)
     proof run_goes_on(self, releases[..=round], times.map(values), values(ready), values(next))
-    prove (times + [next]).map(values) == times.map(values) + [values(next)]
     times.push(next)
   }
 

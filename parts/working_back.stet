@@ -88,10 +88,6 @@ pub proof fn latest_times_are_exact(
     } by {
       releases_decide(network, due_times(deadlines), due_times(latest), releases, exact.of)
     }
-
-    if network.run(releases) returns times {
-      releases_decide(network, due_times(deadlines), due_times(latest), releases, times)
-    }
   }
 }
 

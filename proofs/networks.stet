@@ -10,7 +10,6 @@ proof fn one_round_rules_out_deadlock(network: Network) {
       delay_of(network.links, path) <= 0
     }
   } by {
-    loops.span_is_a_total(network.links, network.event_count, path)
     schedule.added_links_keep_pace(network.one_round, path)
   }
 }

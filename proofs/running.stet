@@ -43,20 +43,12 @@ proof fn run_goes_on(
 
   claim network.is_run(releases, earlier + [next])
 
-  prove network.meets_links(earlier + [next])
-  prove are_no_later(releases, earlier + [next])
   prove every other: Rows {
     if network.meets_links(other.of) and are_no_later(releases, other.of) {
       are_no_later(earlier + [next], other.of)
     }
   } by {
     spec before = Rows { of: other.of[..round] }
-    spec last = schedule.Times { of: other.of[round] }
     prove network.meets_links(before.of) and are_no_later(releases[..round], before.of)
-    prove are_no_later(earlier, before.of)
-    prove every link in network.links { is_no_later(arrival_by(link, earlier), last.of[link.to]) }
-    prove is_row_no_later(ready, last.of)
-    prove network.one_round.is_met_by(last.of)
-    prove is_row_no_later(next, last.of)
   }
 }

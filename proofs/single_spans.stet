@@ -23,17 +23,6 @@ spec fn is_entry(matrix: Matrix, link: NetworkLink, from: Int, to: Int) -> Bool 
   link.from == from and link.to == to and matrix.rows[to][from] == link.delay
 }
 
-proof fn single_spans_fit(network: Network) {
-  require every link in network.links { link.span == 1 }
-  claim every path: List<Size> {
-    if is_closed(network.links, path) {
-      is_sum_of_ints(delay_of(network.links, path), span_of(network.links, path))
-    }
-  } by {
-    single_span_totals(network.links, path)
-  }
-}
-
 proof fn single_span_totals(links: [NetworkLink], path: [Size]) {
   require every number in path { number < links.size and links[number].span == 1 }
   claim span_of(links, path) == path.size and is_sum_of_ints(delay_of(links, path), path.size)
@@ -73,7 +62,6 @@ proof fn matrix_has_loop(network: Network, matrix: Matrix, path: [Size], events:
     and loop_delay(matrix.rows, events) >= delay_of(network.links, path)
   claim span_of(network.links, path) == events.size
 
-  single_span_totals(network.links, path)
   route_matches_path(network, matrix, path, events + [events[0]])
 }
 
@@ -90,7 +78,6 @@ proof fn network_is_no_quicker(network: Network, matrix: Matrix, cycle: Cycle) {
     .map(step => entry_link(network, matrix, route[step], route[step + 1]))
   single_span_totals(network.links, found)
   route_matches_path(network, matrix, found, route)
-  prove is_closed(network.links, found)
 }
 
 // The number of the link that gives the matrix this entry.
@@ -115,14 +102,6 @@ proof fn paces_agree(network: Network, matrix: Matrix, ours: NetworkCycle, their
 
   claim ours.time == theirs.time
 
-  mul_monotonic(delay, loop_delay(matrix.rows, ours.events), theirs.time.denominator)
-  mul_monotonic(
-    loop_delay(matrix.rows, theirs.events) * span,
-    delay * theirs.events.size,
-    theirs.time.denominator,
-  )
-  prove theirs.time.numerator * span <= delay * theirs.time.denominator
-  prove theirs.time.numerator * span == delay * theirs.time.denominator
   prove ours.time.numerator * theirs.time.denominator
     == theirs.time.numerator * ours.time.denominator
   fraction.equal_means_same_value(ours.time, theirs.time)

@@ -37,40 +37,6 @@ proof fn mirror_keeps_links(
 ) {
   require is_reverse_of(backward, network), mirror_each_other(due, times)
   claim network.leaves_time(due) == backward.meets_links(times)
-
-  spec last = due.size - 1
-  if network.leaves_time(due) {
-    prove has_width(times, network.event_count)
-    prove every round in 0..times.size {
-      every number, link in backward.links {
-        if link.span <= round {
-          waits(times[round - link.span][link.from], link.delay, times[round][link.to])
-        }
-      }
-    } by {
-      prove if due[last - round + link.span][link.from] is some(limit) {
-        due[last - round][link.to] is some(time) and time + link.delay <= limit
-      }
-    }
-  }
-
-  if backward.meets_links(times) {
-    prove has_width(due, network.event_count)
-    prove every round in 0..due.size {
-      every number, link in network.links {
-        if link.span <= round and due[round][link.to] is some(limit) {
-          due[round - link.span][link.from] is some(time) and time + link.delay <= limit
-        }
-      }
-    } by {
-      prove backward.links[number].from == link.to
-      prove waits(
-        times[last - round][link.to],
-        link.delay,
-        times[last - round + link.span][link.from],
-      )
-    }
-  }
 }
 
 proof fn mirror_swaps_order(
@@ -95,9 +61,7 @@ proof fn reversed_run_works_back(
 
   claim network.are_latest(due, latest) and all_fit(latest) == all_fit(times)
 
-  mirror_works_both_ways(due)
   mirror_works_both_ways(times)
-  mirror_keeps_links(network, backward, latest, times)
   mirror_swaps_order(latest, due, times, mirrored(due))
   prove every other: Rows {
     if network.leaves_time(other.of) and are_no_looser(other.of, due) {
@@ -105,11 +69,7 @@ proof fn reversed_run_works_back(
     }
   } by {
     spec later = Rows { of: mirrored(other.of) }
-    mirror_works_both_ways(other.of)
     mirror_keeps_links(network, backward, other.of, later.of)
-    mirror_swaps_order(other.of, due, later.of, mirrored(due))
-    prove are_no_later(times, later.of)
-    mirror_swaps_order(other.of, latest, later.of, times)
   }
 }
 
@@ -123,9 +83,7 @@ proof fn reversed_runs_work_back(network: Network, backward: Network, due: [List
       }
     }
   } by {
-    spec found = Rows { of: mirrored(exact.of) }
     reversed_run_works_back(network, backward, due, exact.of)
-    prove network.are_latest(due, found.of) and not all_fit(found.of)
   }
 }
 

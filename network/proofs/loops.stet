@@ -19,9 +19,6 @@ pub proof fn excess_grows(links: [NetworkLink], pace: Pace, path: [Size]) {
 
   claim pace.excess(links, path)
     == pace.excess(links, path[..last]) + pace.gap_of(links[path[last]])
-
-  prove delay_of(links, path) == delay_of(links, path[..last]) + links[path[last]].delay
-  prove span_of(links, path) == span_of(links, path[..last]) + links[path[last]].span
 }
 
 pub proof fn span_is_a_total(links: [NetworkLink], event_count: Int, path: [Size]) {

@@ -70,6 +70,5 @@ pub proof fn added_links_keep_pace(plan: Schedule, path: [Size]) {
     <= plan.offsets[plan.links[path[path.size - 1]].to].value()
   decreases path.size
 
-  loops.excess_grows(plan.links, plan.pace, path)
   if path.size > 1 { added_links_keep_pace(plan, path[..path.size - 1]) }
 }

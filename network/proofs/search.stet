@@ -230,8 +230,6 @@ proof fn holds_give_earliest(
 
   claim plan.are_earliest(ready, times)
 
-  prove plan.is_met_by(times)
-  prove is_row_no_later(ready, times)
   prove every other: Times {
     if plan.is_met_by(other.of) and is_row_no_later(ready, other.of) {
       is_row_no_later(times, other.of)

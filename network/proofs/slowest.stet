@@ -44,10 +44,8 @@ proof fn headroom_shrinks(pace: Pace, slower: Pace) {
 
   spec room = ((1 << 95) * pace.span - pace.delay) * (1 << 104)
   spec less = ((1 << 95) * slower.span - slower.delay) * (1 << 104)
-  prove pace.span * slower.span <= 1 << 104
   mul_monotonic(headroom(slower) * slower.span, less, pace.span)
   mul_monotonic(room + 1, (headroom(pace) + 1) * pace.span, slower.span)
-  prove less * pace.span + (1 << 104) <= room * slower.span
   prove (headroom(slower) - headroom(pace)) * (pace.span * slower.span) < 0
 }
 
@@ -66,7 +64,5 @@ proof fn link_stays_met(
   require offsets[link.to].value() * slower.span < (scaled[link.to].value() + 1) * pace.span
   claim slack_of(link, scaled, slower) >= 0
 
-  mul_monotonic(0, slack_of(link, offsets, pace), slower.span)
-  mul_monotonic(pace.delay * slower.span, slower.delay * pace.span, link.span)
   prove (slack_of(link, scaled, slower) + 1) * pace.span > 0
 }

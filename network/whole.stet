@@ -63,8 +63,9 @@ pub fn Whole.scaled(self, numerator: Size, denominator: Size) -> Whole {
     result.value() * denominator <= @value() * numerator < (result.value() + 1) * denominator
   }
 
-  if self is :small(number) and number.mul_div(numerator, denominator, :floor) is some(quotient) {
-    return :small(quotient)
+  // Dividing first keeps the products in an i128. `mul_div` is many times slower once they aren't.
+  if self is :small(number) and (number / denominator).checked_mul(numerator) is some(most) {
+    return Whole.of(most).plus(Whole.of(number % denominator * numerator / denominator))
   }
 
   // An Integer's own division is recursive, which `must not panic` rules out.

@@ -1,5 +1,5 @@
 # maxplus
-Timing matrices for processes in which each event waits for the slowest of the things before it, such as a production line or a repeating timetable. Addition takes the maximum and multiplication adds, so one round is one product. The package chains, overlays and repeats rounds, works back from deadlines to the latest starts, and finds the exact long-run time per round and the loop that sets it.
+Timing matrices for processes in which each event waits for the slowest of the things before it, such as a production line or a repeating timetable. Addition takes the maximum and multiplication adds, so one round is one product. The package chains, overlays and repeats rounds, works back from deadlines to the latest starts, and finds the exact long-run time per round and the loop that sets it. In a matrix, every link leads one round on. In a [network](#networks), a link may stay within a round or span many.
 
 Add it to your project, where DIR is this folder:
 
@@ -41,7 +41,7 @@ station 1 by 49
 ```
 demo/main.stet is a longer example, about a bakery. Build it with `stet build demo/main.stet -o tmp/demo`, and run `tmp/demo`.
 
-## The calls
+## The calls on a matrix
 Events are numbered from 0. **The entry in row `to` and column `from` is the delay from `from` to `to`,** as in the textbooks' x(k+1) = A ⊗ x(k). Delays and times are Ints in a unit of your choice, and may be negative. An absent link is `none`, which is not a delay of 0. A stage with different numbers of inputs and outputs is a matrix that isn't square.
 
 | Call | What it gives |
@@ -61,6 +61,64 @@ A cycle time is a `Fraction` in lowest terms, with `numerator`, `denominator`, `
 
 A call that's refused fails with a `Problem`: `:uneven_row(row)`, `:unknown_event(event)`, `:size_mismatch(expected, found)`, `:not_square`, or `:overflow` if a number in the answer doesn't fit in an Int.
 
+## Networks
+A network's link has a `span` too, from 0 to 1,000,000 rounds: **`to` in round k waits until `delay` after `from` in round k − `span`.** Every link counts, even if several join the same events. Links are numbered from 0, in the order that you give them.
+
+```stet
+import timing/maxplus { Deadline, Network, NetworkLink }
+
+// Event 0 cuts a part, 1 welds it and 2 paints it.
+fn main() {
+  line = Network.from_links(3, [
+    NetworkLink { from: 0, to: 1, delay: 4, span: 0 },  // These two are about one part.
+    NetworkLink { from: 1, to: 2, delay: 6, span: 0 },
+    NetworkLink { from: 2, to: 0, delay: 5, span: 2 },  // There are two pallets.
+    NetworkLink { from: 0, to: 0, delay: 4, span: 1 },  // Each machine takes one part at a time.
+    NetworkLink { from: 1, to: 1, delay: 6, span: 1 },
+    NetworkLink { from: 2, to: 2, delay: 5, span: 1 },
+  ])
+
+  if line.critical_cycle() is some(cycle) {
+    Console.print("{cycle.time} minutes a part, set by links {cycle.links}")
+  }
+
+  timetable = line.timetable(8)
+  Console.print("every 8 minutes: offsets {timetable.offsets}, slacks {timetable.slacks}")
+
+  // If the first part is cut at minute 0, when is each of two parts painted?
+  for part, times in line.run([[0, none, none], [none, none, none]]) {
+    if times[2] is some(minute) { Console.print("part {part} is painted at {minute}") }
+  }
+
+  // How late can each be cut, if the second has to be painted by minute 40?
+  var deadlines = List.filled(2, List.filled(3, Deadline.any_time))
+  deadlines[1][2] = :by(40)
+  for part, latest in line.latest_times(deadlines) { Console.print("cut part {part} {latest[0]}") }
+}
+```
+```text
+15/2 minutes a part, set by links [0, 1, 2]
+every 8 minutes: offsets [0, 4, 10], slacks [0, 0, 1, 4, 2, 3]
+part 0 is painted at 10
+part 1 is painted at 16
+cut part 0 by 24
+cut part 1 by 30
+```
+
+| Call | What it gives |
+|-|-|
+| `Network.from_links(n, links)` | A network, whose `event_count` and `links` you can read. A loop whose spans are all 0 is a deadlock if its delays total more than 0. A total of 0 or less is allowed, so a link back with a delay of −5 says "at most five minutes later". |
+| `n.critical_cycle()` | The long-run `time` per round, and the `links` and `events` of a loop that sets it. That's the greatest total delay over total span of any loop that spans a round, or `none` if no loop does. |
+| `n.timetable(period)` | The earliest `offsets`, none below 0, at which events can happen in round k at offset + k × period. They may exceed the period. `slacks` has the time that each link has to spare. |
+| `n.run(releases)` | Given a row for each round, with a release time or `none` for each event, the earliest times that meet all links and releases. A link from before round 0 holds nothing up, and an event that no release reaches gets `none`. |
+| `n.latest_times(deadlines)` | Given a row for each round, with `:by(time)` or `:any_time` for each event, the latest times that meet them all. A link into a round past the table constrains nothing. `time()` turns each into a release for `run`. |
+
+A call that's refused fails with a `NetworkProblem`:
+- `:unknown_event(link, event)` or `:span_out_of_range(link, span)`, for the first bad link.
+- `:deadlock(named)`, or `:period_too_short(named)` for a loop that needs longer. A `Loop` has `links` and `events`, in running order from its lowest event.
+- `:size_mismatch(expected, found)`, for a row of the wrong length.
+- `:overflow`, if a time, an offset, a slack or the cycle time is outside an Int's range.
+
 ## Size
 A matrix stores every entry, so n events take memory in proportion to n², which is about 400 MB for 5,000. `then` and `critical_cycle` take time in proportion to n² plus n times the number of links. `power` takes one or two products each time the rounds double. Links multiply from round to round, so a high power of a matrix with few links can cost as much as one with all of them.
 
@@ -70,6 +128,13 @@ A matrix stores every entry, so n events take memory in proportion to n², which
 | 1,000 events, all linked | 4 s | 3 s | |
 | 1,000 events, 4,000 links | | | 60 s |
 | 5,000 events, 20,000 links | 2 s, and 1.5 GB in all | 2 s, and 430 MB in all | |
+
+A network takes memory in proportion to its events and links, plus the table in `run` and `latest_times`. Those two take time in proportion to the rounds times the events and links, and a logarithm of that. The other calls can take time in proportion to events times links, or a little more. A search has room for 2^32 − 1 events, and more than that counts as running out of memory.
+
+| The slowest networks that I could make, on one core | `from_links`, `timetable` | `critical_cycle` | `run` or `latest_times`, 100 rounds |
+|-|-|-|-|
+| 5,000 events, 20,000 links | 0.7 s | 2 s | 0.6 s, and 40 MB in all |
+| 25,000 events, 100,000 links | 8 s | 20 s | 4 s, and 160 MB in all |
 
 ## What's proved
 These hold for matrices of any size, with any delays.
@@ -85,7 +150,18 @@ These hold for matrices of any size, with any delays.
 - A power equals that many rounds chained one at a time. Applying a chain gives the same times as applying its stages in turn, where neither way overflows.
 - A call is refused exactly when its sizes or events don't match, or a number in the answer itself doesn't fit in an Int. It only gives `:overflow` for the last of those. Otherwise the `Problem` is of the right kind, and any row, event or sizes that it names really are at fault.
 
+These hold for networks of any size, with any delays and spans. They rely on the claims of Stet's own libraries.
+- Every call ends, with an answer or a `NetworkProblem`, and none panics, unless memory runs out.
+- A network is refused exactly when it has a bad link or a deadlock. The refusal names the first bad link and a fault of it, or else a loop that is a deadlock.
+- Any loop that's named exists, is in running order from its lowest event, and repeats no event.
+- The cycle time is exactly the named loop's delay over its span, and no loop that spans a round is slower. `none` means that no loop spans a round. If every span is 1, it's the cycle time of the matrix with the same links.
+- A timetable meets every link in every round. Its offsets are the earliest that do with none below 0, and its slacks are exact.
+- A period is refused as too short exactly when some loop needs longer, and the named loop does. So that's exactly when it's below the cycle time.
+- `run` gives the earliest times that meet all links and releases, with `none` as earlier than any time. `latest_times` gives the latest that meet all links and deadlines, with `:any_time` as later than any.
+- A run meets every deadline exactly when no release is after its latest time. So releasing at the latest times meets them all, and releasing any constrained event later misses one.
+- A table is refused as a size mismatch exactly when a row's length is wrong, and the length that it names is such a row's. The only other refusal is `:overflow`, and only if a number in the exact answer is outside an Int's range.
+
 ## What's only tested, or checked as it runs
-- Tested: how values print.
+- Tested: how values print, and which fault is reported if a network's link or a table has several.
 - Measured, and not proved: time and memory.
 - Checked on every call, with a panic: an index that's out of range in `get` or `set`, and a negative size or number of rounds.

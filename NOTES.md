@@ -1,8 +1,7 @@
 # Notes
 
 ## Open questions about the spec
-- **When is a network's cycle time too large?** When its value is outside an Int's range, in either direction, so that `rounded_up()` always has an answer. A numerator may be larger than an Int, as it may for a matrix.
-- **Should a period that's too short name the slowest loop?** The ticket asks for a loop that needs longer, and it may be any of them. So a period that suits the named loop can still be refused. `critical_cycle` names the slowest.
+- **What if no timetable fits the step, though the period isn't below the cycle time?** The ticket doesn't say. Its line has a cycle time of 435, but in steps of 20 it needs 450, so a period of 440 can't be met. A stop of 150 to 170 seconds can't be met in whole minutes at any period. Calling these too short or a deadlock would break rule 11 or 13, so they're refused as a step that's too coarse, with a loop that doesn't fit.
 
 ## Rules that must always hold
 1. If I start or release events at their latest times, I meet every deadline.
@@ -15,9 +14,11 @@
 8. However many rounds of a matrix I run, the last event stays within a fixed distance of that many cycle times, if the reported loop's events all have a start.
 9. Two cycle times are equal exactly when they're the same number.
 10. Every call gives me an answer or a problem, unless memory runs out. It never hangs, and only panics for a bad index, size or power.
-11. A timetable meets every link in every round, and a period is refused as too short exactly when it's below the cycle time.
+11. A timetable meets every link in every round, and a period is refused as too short exactly when it's below the cycle time. Only a step below 1, or a period that isn't a multiple of the step, is refused before that.
 12. If every span is 1, a network's cycle time is the matrix's.
 13. A network is refused as a deadlock exactly when some loop has no span and a delay above 0.
+14. With a step, every event happens at a multiple of the step in every round.
+15. A step of 1 gives just what asking without a step gives.
 
 ## Other rules
 - Times are whole numbers. If parts of a system run at different paces, the slowest sets the cycle time.
@@ -28,5 +29,9 @@
 - A power of 0 is the identity. A negative power is the caller's mistake, and panics.
 - If one of a network's links has several faults, its `from` is reported first, then its `to`, and then its span.
 - A period that's too short, or a table's first row of the wrong length, is reported even if some number would also be too large.
-- A timetable is too large if any offset or slack is.
+- A period that's too short may name any loop that needs longer, so a period that suits that loop can still be refused. The same goes for a step that's too coarse.
+- A network's cycle time is too large when its value is outside an Int's range, in either direction. Its numerator may be larger than an Int.
+- A timetable is too large if any offset or slack is. With a step, it doesn't matter whether the timetable without one would be.
+- A timetable with a step is refused for the first of these that applies: a step below 1, a period that isn't a multiple of it, a period that's too short, a step that's too coarse, and a number that's too large.
+- A period of 0 or below can be a multiple of the step too.
 - With 5,000 events, 20,000 links and 100 rounds, each call on a network takes under ten seconds, however they're numbered.

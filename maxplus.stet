@@ -17,6 +17,7 @@ part parts/long_run
 part parts/networks
 part parts/network_cycles
 part parts/timetables
+part parts/steps
 part parts/running
 part parts/working_back
 part proofs/algebra

@@ -7,7 +7,9 @@
 must not panic
 must terminate
 
-import maxplus { Deadline, Fraction, Link, Matrix, Network, NetworkLink, NetworkProblem, Problem }
+import maxplus {
+  Deadline, Fraction, Link, Matrix, Network, NetworkLink, NetworkProblem, Problem, StepProblem,
+}
 
 pub fn make(row_count: Size, column_count: Size, rows: List<List<Int?>>, links: [Link]) {
   _ = Matrix.unlinked(row_count, column_count)
@@ -42,17 +44,19 @@ pub fn plan(
   event_count: Size,
   links: [NetworkLink],
   period: Int,
+  step: Int,
   releases: [List<Int?>],
   deadlines: [List<Deadline>],
 ) {
   network = Network.from_links(event_count, links) catch _ { return }
   _ = network.critical_cycle() catch _ {}
   _ = network.timetable(period) catch _ {}
+  _ = network.timetable_in_steps(period, step) catch _ {}
   _ = network.run(releases) catch _ {}
   _ = network.latest_times(deadlines) catch _ {}
 }
 
-pub fn explain(problem: NetworkProblem) -> Text { "{problem}" }
+pub fn explain(problem: NetworkProblem, other: StepProblem) -> Text { "{problem} {other}" }
 
 pub fn inspect(a: Fraction, b: Fraction, deadline: Deadline, problem: Problem) -> Text {
   _ = deadline.time()

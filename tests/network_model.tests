@@ -86,6 +86,23 @@ pub fn Sketch.offsets(self, period: Int) -> List<i128> {
   offsets
 }
 
+// Holds events back to the next multiple of the step until every link is met. Returns none if that
+// never settles.
+pub fn Sketch.offsets_in_steps(self, period: Int, step: Int) -> List<i128>? {
+  var offsets = List<i128>.filled(@event_count, 0)
+  for _ in 0..=@event_count {
+    before = copy offsets
+    for link in @links() {
+      needed = offsets[link.from] + link.delay - i128(link.span) * period
+      if offsets[link.to] < needed { offsets[link.to] = needed + (step - needed % step) % step }
+    }
+
+    if offsets == before { return offsets }
+  }
+
+  none
+}
+
 // Generated times for up to 5 rounds. An entry only counts if its flag is set, so most are absent.
 pub data Table { round_count: Side, drawn: [[(Small?, Bool); 5]; 5] }
 

@@ -1,7 +1,7 @@
 // Makes each call on networks of 5,000 events and up to 20,000 links, with 100 rounds. Their
 // answers are known by construction, and each call has to take under ten seconds.
 
-import maxplus { Deadline, Network, NetworkLink }
+import maxplus { Deadline, Network, NetworkLink, NetworkProblem, StepProblem }
 import random
 
 const event_count = 5000
@@ -12,12 +12,21 @@ fn check(name: Str, is_right: Bool) {
   if not is_right { panic("wrong answer: {name}") }
 }
 
-fn timed<T>(name: Str, call: fn() -> T fails maxplus.NetworkProblem) -> T {
+// A refusal has to come in time too.
+fn timed<T, E>(name: Str, call: fn() -> T fails E) -> T fails E {
   began = Clock.monotonic()
-  answer = call()
+  answer = call() catch problem {
+    check_time(name, began)
+    fail problem
+  }
+
+  check_time(name, began)
+  answer
+}
+
+fn check_time(name: Str, began: MonotonicTime) {
   took = Clock.monotonic() - began
   if took >= 10s { panic("too slow: {name} took {took}") }
-  answer
 }
 
 // This is the ticket's case 8.
@@ -37,6 +46,17 @@ fn check_ring() {
   releases[0][last] = 0
   times = timed("ring's run", () => ring.run(releases))
   check("ring's run", times[99][0] == 169_999 and times[98].all(time => time is none))
+}
+
+fn check_ring_in_minutes() {
+  var links = List.filled_by(last, to => NetworkLink { from: to + 1, to, delay: 60, span: 0 })
+  links.push(NetworkLink { from: 0, to: last, delay: 45, span: 3 })
+  ring = Network.from_links(event_count, links)
+
+  timetable = timed("ring in minutes", () => ring.timetable_in_steps(100_020, 60))
+  offsets = List.filled_by(event_count, event => 60 * (last - event))
+  check("ring's offsets in minutes", timetable.offsets == offsets)
+  check("ring's slacks in minutes", timetable.slacks == List.filled(last, 0) + [75])
 }
 
 // Each place on a ring has a link to the next four, and a skip saves a little time. So nearly every
@@ -92,6 +112,32 @@ fn check_band(event_at: [Int], step: Int) {
   panic("a period below the cycle time was allowed")
 }
 
+// A link to the next place takes 999, which is 1,000 in steps of 2. The refusals need two searches.
+fn check_band_in_steps(event_at: [Int]) {
+  network = Network.from_links(event_count, band(event_at, 999, 1))
+
+  timetable = timed("band in steps", () => network.timetable_in_steps(1000 * event_count, 2))
+  for place, event in event_at {
+    check("band in steps", timetable.offsets[event] == place * 1000)
+  }
+
+  for period in [1000 * event_count - 2, 999 * event_count - 2] {
+    _ = timed("band's refusal", () => network.timetable_in_steps(period, 2)) catch problem {
+      (named, is_too_short) = match problem {
+        StepProblem.step_too_coarse(found) => (found, false)
+        NetworkProblem.period_too_short(found) => (found, true)
+        else => fail problem
+      }
+
+      check("band's refusal", is_too_short == (period < 999 * event_count))
+      check("band's refused loop", named.links.size == event_count)
+      continue
+    }
+
+    panic("a period with no room for the steps was allowed")
+  }
+}
+
 fn check_deadlock(event_at: [Int]) {
   _ = timed(
     "deadlock",
@@ -106,6 +152,7 @@ fn check_deadlock(event_at: [Int]) {
 
 fn main() {
   check_ring()
+  check_ring_in_minutes()
 
   forward = List<Int>.filled_by(event_count, event => event)
   var shuffled = copy forward, rng = random.new(1)
@@ -113,5 +160,6 @@ fn main() {
   check_band(forward, 10)
   check_band(forward.reversed(), 1 << 44)
   check_band(shuffled, 1000)
+  for event_at in [forward, forward.reversed(), shuffled] { check_band_in_steps(event_at) }
   check_deadlock(shuffled)
 }

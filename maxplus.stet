@@ -25,6 +25,7 @@ part proofs/bounds
 part proofs/karp
 part proofs/growth
 part proofs/networks
+part proofs/steps
 part proofs/running
 part proofs/working_back
 part proofs/single_spans

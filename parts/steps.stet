@@ -27,6 +27,43 @@ StepProblem is Shown {
 // in every round. Periods, offsets and slacks are all in the same unit as the delays.
 pub fn Network.timetable_in_steps(self, period: Int, step: Int) -> Timetable
     fails StepProblem | NetworkProblem {
+  spec is_step_allowed = step >= 1 and period % step == 0
+
+  claim if succeeds {
+    is_step_allowed and @are_earliest_in_steps(period, step, result.offsets)
+  }
+
+  claim if succeeds {
+    result.slacks.size == @links.size and every number, link in @links {
+      result.slacks[number] == spare(link, period, result.offsets)
+    }
+  }
+
+  // These two refusals come before any other.
+  claim if step < 1 { fails :step_below_one(step) }
+  claim if step >= 1 and period % step != 0 { fails :period_not_multiple(period, step) }
+
+  // After those, it's too short exactly when it is without a step, and the same loop is named.
+  claim (fails :period_too_short(_))
+    == (is_step_allowed and any path: List<Size> { @needs_longer(path, period) })
+  claim if fails :period_too_short(named) { @timetable(period) fails :period_too_short(named) }
+
+  // The step is only too coarse if no offsets in steps meet the links, and the named loop shows
+  // why.
+  claim if fails :step_too_coarse(named) {
+    is_step_allowed
+      and (every other: Offsets { not @are_offsets_in_steps(period, step, other.times) })
+      and is_loop_of(@links, named)
+      and steps_of(@links, named.links, step) * step > period * span_of(@links, named.links)
+  }
+
+  // The only other refusal is for an offset or a slack that doesn't fit.
+  claim if is_step_allowed and fails {
+    (fails :period_too_short(_))
+      or (fails :step_too_coarse(_))
+      or (fails :overflow and any exact: Offsets { @is_too_large_in_steps(period, step, exact) })
+  }
+
   if step < 1 { fail :step_below_one(step) }
   if period % step != 0 { fail :period_not_multiple(period, step) }
 
@@ -36,17 +73,93 @@ pub fn Network.timetable_in_steps(self, period: Int, step: Int) -> Timetable
   if plan.add_all(longest_span: max_span) is some(found) {
     // The step is only to blame if the period isn't too short without it.
     _ = @timetable(period) catch :overflow {}
+    proof slow_loop_rules_out_steps(self, period, step, plan, found)
     fail :step_too_coarse(found)
   }
 
+  spec exact = Offsets { times: plan.offsets.map(steps => steps.value() * step) }
+  proof plan_has_earliest_steps(self, period, step, plan, exact)
+  proof offsets_rule_out_too_short(self, period, exact.times)
   offsets = plan.offsets.map(steps => {
     as_int(steps).checked_mul(step) else fail NetworkProblem.overflow
   })
 
+  prove offsets == exact.times
   slacks = @links.map(link => {
     apart = i128(offsets[link.to]) + i128(link.span) * period - offsets[link.from]
     Int.of(apart - link.delay) else fail NetworkProblem.overflow
   })
 
   Timetable { offsets, slacks }
+}
+
+// With a step, every event happens at a multiple of it in every round, and every link is met.
+pub proof fn steps_hold_in_every_round(network: Network, period: Int, step: Int, round: Int) {
+  claim if network.timetable_in_steps(period, step) returns timetable {
+    step >= 1 and every offset in timetable.offsets { (offset + round * period) % step == 0 }
+  }
+
+  claim if network.timetable_in_steps(period, step) returns timetable {
+    every link in network.links {
+      timetable.offsets[link.to] + round * period
+        >= timetable.offsets[link.from] + (round - link.span) * period + link.delay
+    }
+  }
+}
+
+// A step of 1 gives the same timetable as no step, or the same refusal.
+pub proof fn step_of_one_changes_nothing(network: Network, period: Int) {
+  claim if network.timetable(period) returns plain
+      and network.timetable_in_steps(period, 1) returns stepped {
+    stepped == plain
+  }
+
+  claim if network.timetable(period) fails plain
+      and network.timetable_in_steps(period, 1) fails stepped {
+    stepped is NetworkProblem(problem) and problem == plain
+  }
+
+  // Neither is refused unless the other is.
+  claim if network.timetable(period) returns _ and network.timetable_in_steps(period, 1) fails _ {
+    false
+  }
+
+  claim if network.timetable(period) fails _ and network.timetable_in_steps(period, 1) returns _ {
+    false
+  }
+
+  if network.timetable(period) returns plain {
+    only_one_is_earliest(network, period, Offsets { times: plain.offsets })
+  }
+
+  if network.timetable_in_steps(period, 1) returns stepped {
+    only_one_is_earliest(network, period, Offsets { times: stepped.offsets })
+  }
+}
+
+spec fn Network.are_offsets_in_steps(self, period: Int, step: Int, offsets: [Int]) -> Bool {
+  step >= 1 and @are_offsets(period, offsets) and every offset in offsets { offset % step == 0 }
+}
+
+spec fn Network.are_earliest_in_steps(self, period: Int, step: Int, offsets: [Int]) -> Bool {
+  @are_offsets_in_steps(period, step, offsets) and every other: Offsets {
+    if @are_offsets_in_steps(period, step, other.times) {
+      every event, offset in offsets { offset <= other.times[event] }
+    }
+  }
+}
+
+spec fn Network.is_too_large_in_steps(self, period: Int, step: Int, exact: Offsets) -> Bool {
+  @are_earliest_in_steps(period, step, exact.times)
+    and ((any offset in exact.times { not fits(offset) })
+      or any link in @links { not fits(spare(link, period, exact.times)) })
+}
+
+// The number of steps that the path takes, if each delay is rounded up to whole ones.
+spec fn steps_of(links: [NetworkLink], path: [Size], step: Int) -> Int {
+  path.sum(number => if number < links.size and step >= 1 {
+    links[number].delay.ceil_div(step)
+  } else {
+    0
+  })
 }

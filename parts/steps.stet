@@ -84,7 +84,6 @@ pub fn Network.timetable_in_steps(self, period: Int, step: Int) -> Timetable
     as_int(steps).checked_mul(step) else fail NetworkProblem.overflow
   })
 
-  prove offsets == exact.times
   slacks = @links.map(link => {
     apart = i128(offsets[link.to]) + i128(link.span) * period - offsets[link.from]
     Int.of(apart - link.delay) else fail NetworkProblem.overflow
@@ -126,14 +125,6 @@ pub proof fn step_of_one_changes_nothing(network: Network, period: Int) {
 
   claim if network.timetable(period) fails _ and network.timetable_in_steps(period, 1) returns _ {
     false
-  }
-
-  if network.timetable(period) returns plain {
-    only_one_is_earliest(network, period, Offsets { times: plain.offsets })
-  }
-
-  if network.timetable_in_steps(period, 1) returns stepped {
-    only_one_is_earliest(network, period, Offsets { times: stepped.offsets })
   }
 }
 

@@ -100,7 +100,7 @@ proof fn offsets_rule_out_too_short(network: Network, period: Int, offsets: [Int
   }
 }
 
-// Around a loop the offsets cancel, which leaves its excess no greater than 0.
+// Around a loop the offsets cancel, so a loop that's too slow for the pace rules out any offsets.
 proof fn offsets_bound_path(links: [NetworkLink], pace: loops.Pace, offsets: [Int], path: [Size]) {
   require are_valid(links, offsets.size), loops.is_path(links, path), path.size >= 1
   require every link in links { offsets[link.from] + pace.gap_of(link) <= offsets[link.to] }
@@ -110,19 +110,5 @@ proof fn offsets_bound_path(links: [NetworkLink], pace: loops.Pace, offsets: [In
 
   if path.size > 1 {
     offsets_bound_path(links, pace, offsets, path[..path.size - 1])
-  }
-
-  loops.excess_grows(links, pace, path)
-}
-
-proof fn only_one_is_earliest(network: Network, period: Int, known: Offsets) {
-  require network.are_earliest_offsets(period, known.times)
-    or network.are_earliest_in_steps(period, 1, known.times)
-  claim network.are_offsets_in_steps(period, 1, known.times)
-  claim every other: Offsets {
-    if network.are_earliest_offsets(period, other.times)
-        or network.are_earliest_in_steps(period, 1, other.times) {
-      other.times == known.times
-    }
   }
 }

@@ -110,6 +110,7 @@ cut part 1 by 30
 | `Network.from_links(n, links)` | A network, whose `event_count` and `links` you can read. A loop whose spans are all 0 is a deadlock if its delays total more than 0. A total of 0 or less is allowed, so a link back with a delay of −5 says "at most five minutes later". |
 | `n.critical_cycle()` | The long-run `time` per round, and the `links` and `events` of a loop that sets it. That's the greatest total delay over total span of any loop that spans a round, or `none` if no loop does. |
 | `n.timetable(period)` | The earliest `offsets`, none below 0, at which events can happen in round k at offset + k × period. They may exceed the period. `slacks` has the time that each link has to spare. |
+| `n.timetable_in_steps(period, step)` | The same, with the earliest offsets that are multiples of the step. See [whole minutes](#timetables-in-whole-minutes). |
 | `n.run(releases)` | Given a row for each round, with a release time or `none` for each event, the earliest times that meet all links and releases. A link from before round 0 holds nothing up, and an event that no release reaches gets `none`. |
 | `n.latest_times(deadlines)` | Given a row for each round, with `:by(time)` or `:any_time` for each event, the latest times that meet them all. A link into a round past the table constrains nothing. `time()` turns each into a release for `run`. |
 
@@ -118,6 +119,38 @@ A call that's refused fails with a `NetworkProblem`:
 - `:deadlock(named)`, or `:period_too_short(named)` for a loop that needs longer. A `Loop` has `links` and `events`, in running order from its lowest event.
 - `:size_mismatch(expected, found)`, for a row of the wrong length.
 - `:overflow`, if a time, an offset, a slack or the cycle time is outside an Int's range.
+
+### Timetables in whole minutes
+With a step, every event happens at a multiple of it in every round. Everything stays in your own unit. Slacks come from the delays that you gave, so they needn't be multiples of the step.
+
+```stet
+import timing/maxplus { Network, NetworkLink }
+
+// The delays are in seconds, so a step of 60 gives whole minutes.
+fn main() {
+  line = Network.from_links(3, [
+    NetworkLink { from: 0, to: 1, delay: 230, span: 0 },
+    NetworkLink { from: 1, to: 2, delay: 350, span: 0 },
+    NetworkLink { from: 2, to: 0, delay: 290, span: 2 },
+    NetworkLink { from: 0, to: 0, delay: 230, span: 1 },
+    NetworkLink { from: 1, to: 1, delay: 350, span: 1 },
+    NetworkLink { from: 2, to: 2, delay: 290, span: 1 },
+  ])
+
+  timetable = line.timetable_in_steps(480, step: 60)
+  Console.print("offsets {timetable.offsets}, slacks {timetable.slacks}")
+}
+```
+```text
+offsets [0, 240, 600], slacks [10, 10, 70, 250, 130, 190]
+```
+
+This call can fail with a `StepProblem` or a `NetworkProblem`. It gives the first of these that applies:
+1. `StepProblem.step_below_one(step)`.
+2. `StepProblem.period_not_multiple(period, step)`, since later rounds would fall between the steps.
+3. `NetworkProblem.period_too_short(named)`, just as without a step.
+4. `StepProblem.step_too_coarse(named)`, for a loop that fits the period, but not once each delay is rounded up to whole steps. This line's cycle time is 435, but in steps of 20 its loop takes 900 for two rounds, so a period of 440 is refused and 460 isn't. If the loop spans no rounds, as with a stop of 150 to 170 seconds in whole minutes, only another step can help.
+5. `NetworkProblem.overflow`, if one of this timetable's offsets or slacks is outside an Int's range.
 
 ## Size
 A matrix stores every entry, so n events take memory in proportion to n², which is about 400 MB for 5,000. `then` and `critical_cycle` take time in proportion to n² plus n times the number of links. `power` takes one or two products each time the rounds double. Links multiply from round to round, so a high power of a matrix with few links can cost as much as one with all of them.
@@ -136,6 +169,8 @@ A network takes memory in proportion to its events and links, plus the table in 
 | 5,000 events, 20,000 links | 0.7 s | 2 s | 0.6 s, and 40 MB in all |
 | 25,000 events, 100,000 links | 8 s | 20 s | 4 s, and 160 MB in all |
 
+`timetable_in_steps` takes about as long as `timetable`, or up to twice as long to refuse a period as too short or a step as too coarse.
+
 ## What's proved
 These hold for matrices of any size, with any delays.
 - Every call ends, with an answer or a `Problem`, and none panics. That leaves out running out of memory, and the caller's mistakes that are listed below. A program that says `must not panic` can make every call, as importer/main.stet does.
@@ -151,15 +186,18 @@ These hold for matrices of any size, with any delays.
 - A call is refused exactly when its sizes or events don't match, or a number in the answer itself doesn't fit in an Int. It only gives `:overflow` for the last of those. Otherwise the `Problem` is of the right kind, and any row, event or sizes that it names really are at fault.
 
 These hold for networks of any size, with any delays and spans. They rely on the claims of Stet's own libraries.
-- Every call ends, with an answer or a `NetworkProblem`, and none panics, unless memory runs out.
+- Every call ends, with an answer, a `NetworkProblem` or a `StepProblem`, and none panics, unless memory runs out.
 - A network is refused exactly when it has a bad link or a deadlock. The refusal names the first bad link and a fault of it, or else a loop that is a deadlock.
 - Any loop that's named exists, is in running order from its lowest event, and repeats no event.
 - The cycle time is exactly the named loop's delay over its span, and no loop that spans a round is slower. `none` means that no loop spans a round. If every span is 1, it's the cycle time of the matrix with the same links.
-- A timetable meets every link in every round. Its offsets are the earliest that do with none below 0, and its slacks are exact.
-- A period is refused as too short exactly when some loop needs longer, and the named loop does. So that's exactly when it's below the cycle time.
+- A timetable meets every link in every round. Without a step, its offsets are the earliest that do with none below 0, and its slacks are exact.
+- A period is refused as too short exactly when some loop needs longer, and the named loop does. So that's exactly when it's below the cycle time. Only a step below 1, or a period that isn't a multiple of the step, is refused before that.
+- With a step, every event happens at a multiple of it in every round. The offsets are the earliest such multiples that meet every link with none below 0, and the slacks are exact.
+- A step is only refused as too coarse if no such offsets exist, and the named loop's delays, each rounded up to whole steps, total more than the period allows it.
+- A step of 1 gives the same timetable as no step, or the same refusal.
 - `run` gives the earliest times that meet all links and releases, with `none` as earlier than any time. `latest_times` gives the latest that meet all links and deadlines, with `:any_time` as later than any.
 - A run meets every deadline exactly when no release is after its latest time. So releasing at the latest times meets them all, and releasing any constrained event later misses one.
-- A table is refused as a size mismatch exactly when a row's length is wrong, and the length that it names is such a row's. The only other refusal is `:overflow`, and only if a number in the exact answer is outside an Int's range.
+- A table is refused as a size mismatch exactly when a row's length is wrong, and the length that it names is such a row's. Apart from all these, the only refusal is `:overflow`, and only if a number in the exact answer is outside an Int's range.
 
 ## What's only tested, or checked as it runs
 - Tested: how values print, and which fault is reported if a network's link or a table has several.

@@ -172,32 +172,35 @@ A network takes memory in proportion to its events and links, plus the table in 
 `timetable_in_steps` takes about as long as `timetable`, or up to twice as long to refuse a period as too short or a step as too coarse.
 
 ## What's proved
-These hold for matrices of any size, with any delays.
-- Every call ends, with an answer or a `Problem`, and none panics. That leaves out running out of memory, and the caller's mistakes that are listed below. A program that says `must not panic` can make every call, as importer/main.stet does.
+The proofs cover any size and any delays, and rely on the claims of Stet's own libraries.
+
+Every call ends, with an answer or a problem. It only panics if memory runs out, or for one of the caller's mistakes that are listed below, such as a negative number of events. A program that says `must not panic` can make every call, as importer/main.stet does.
+
+For matrices:
 - Start times meet every deadline exactly when none is after its latest start. So starting at the latest times meets them all, and starting any constrained event later misses one.
 - The reported loop exists and repeats no event, and the cycle time is exactly its average delay. No other loop has a higher average, and `none` means that there's no loop.
-- Times grow by the cycle time for each round, give or take a leeway that doesn't grow. With n events, the leeway is (n − 1) × (longest delay − cycle time). Whenever `a.power(k).apply(starts)` gives an answer:
+- In the long run, no event is slower than the cycle time, and the reported loop keeps to it. Events off the loop may run faster. With n events, allow a leeway of (n − 1) × (longest delay − cycle time). Then after k rounds, whenever `a.power(k).apply(starts)` gives an answer:
   - No event is later than the last start + k × cycle time + leeway.
-  - If all of the reported loop's events have a start, none of them is earlier than their first start + k × cycle time − leeway. At least one of them isn't early even without the leeway. Events off the loop may run faster.
+  - If all of the loop's events have a start, none of them is earlier than their first start + k × cycle time − leeway. For at least one of them, that holds with no leeway.
   - If there's no loop, every event gets `none` once k is n or more.
 - A cycle time is in lowest terms, and two of them are `==` exactly when they're the same number. `is_less_than` and `rounded_up` are exact.
 - In `apply`, `then` and `overlay`, each result is that of the slowest link or route, and is `none` exactly if there isn't one. So an absent link never acts as a delay.
 - A power equals that many rounds chained one at a time. Applying a chain gives the same times as applying its stages in turn, where neither way overflows.
-- A call is refused exactly when its sizes or events don't match, or a number in the answer itself doesn't fit in an Int. It only gives `:overflow` for the last of those. Otherwise the `Problem` is of the right kind, and any row, event or sizes that it names really are at fault.
+- A call is refused exactly when its sizes or events don't match, or a number in the answer itself doesn't fit in an Int. The `Problem` is of the right kind, and any row, event or sizes that it names really are at fault.
 
-These hold for networks of any size, with any delays and spans. They rely on the claims of Stet's own libraries.
-- Every call ends, with an answer, a `NetworkProblem` or a `StepProblem`, and none panics, unless memory runs out.
+For networks:
 - A network is refused exactly when it has a bad link or a deadlock. The refusal names the first bad link and a fault of it, or else a loop that is a deadlock.
 - Any loop that's named exists, is in running order from its lowest event, and repeats no event.
 - The cycle time is exactly the named loop's delay over its span, and no loop that spans a round is slower. `none` means that no loop spans a round. If every span is 1, it's the cycle time of the matrix with the same links.
 - A timetable meets every link in every round. Without a step, its offsets are the earliest that do with none below 0, and its slacks are exact.
 - A period is refused as too short exactly when some loop needs longer, and the named loop does. So that's exactly when it's below the cycle time. Only a step below 1, or a period that isn't a multiple of the step, is refused before that.
 - With a step, every event happens at a multiple of it in every round. The offsets are the earliest such multiples that meet every link with none below 0, and the slacks are exact.
-- A step is only refused as too coarse if no such offsets exist, and the named loop's delays, each rounded up to whole steps, total more than the period allows it.
+- A step is only refused as too coarse if no timetable in that step meets every link. The named loop doesn't fit the period once each of its delays is rounded up to whole steps.
 - A step of 1 gives the same timetable as no step, or the same refusal.
 - `run` gives the earliest times that meet all links and releases, with `none` as earlier than any time. `latest_times` gives the latest that meet all links and deadlines, with `:any_time` as later than any.
 - A run meets every deadline exactly when no release is after its latest time. So releasing at the latest times meets them all, and releasing any constrained event later misses one.
-- A table is refused as a size mismatch exactly when a row's length is wrong, and the length that it names is such a row's. Apart from all these, the only refusal is `:overflow`, and only if a number in the exact answer is outside an Int's range.
+- A table is refused as a size mismatch exactly when a row's length is wrong, and the length that it names is such a row's.
+- The only other refusal is `:overflow`, and only if a number in the exact answer is outside an Int's range.
 
 ## What's only tested, or checked as it runs
 - Tested: how values print, and which fault is reported if a network's link or a table has several.

@@ -53,3 +53,47 @@ It isn't only steps. I also gave each place a skip of 1 and three random skips f
 These follow NOTES.md, so I don't count them as bugs.
 - **A period that only the step rules out isn't called too short.** The ticket's line with period 440 and step 20 is refused as `step_too_coarse`, though period 460 works with the same step. A caller that lengthens the period on `period_too_short` alone gives up there. This is the open question in NOTES.md.
 - **That refusal can suggest a longer period when none can help.** Take the links (0, 1, 150, 0), (1, 0, −170, 0), (2, 3, 61, 0) and (3, 2, 59, 1), with step 60. Period 120 names links 2 and 3, which a longer period mends. Only period 180 then names links 0 and 1, which no period does. Both are `step_too_coarse`, so a caller that retries with longer periods never finishes, unless it adds up the named loop's spans.
+
+## 2027-01-07, a second review of the same code
+I found no wrong answer, and one more bug about speed. The code hasn't changed, so bug 1 and the questions above still stand.
+
+### What I tried
+I looked where the first review didn't, again from a separate program that adds the package.
+- About 1,500 networks of 5,000 events and up to 20,000 links, in a search for slow ones that varied the shape, the delays and the spans. They included networks with no loop, and were numbered in order, in reverse or at random. That found the bug below.
+- 3,000 networks of 30 to 300 events, against an exact model in Python. Every cycle time, timetable, run and table of latest times agreed, and the loop named in each of about 7,500 refusals qualified.
+- Runs of 2,000,001 rounds, forward and back, in which spans of 1,000,000 take effect. A ring of 1,000,000 events with delays at the top of an Int. Full matrices of 500 and 1,000 events in which every loop ties. All gave the answers that they were built to have, and the matrices kept to README.md's times.
+- Forging or editing a `Network`, a `Fraction` or a matrix's size from outside, none of which compiles. `stet release` passes on a fresh clone.
+
+### Bug 2. A network's cycle time takes minutes, with events numbered in order
+It takes a network larger than the 5,000 events for which NOTES.md promises ten seconds, but of a size that README.md lists. The answer is right.
+
+**Input.** This is a ring in which each event has two links to the next, and two that skip ahead.
+```stet
+fn ring(event_count: Size) -> List<NetworkLink> {
+  var rng = random.new(0), links = List<NetworkLink>()
+  for from in 0..event_count {
+    for skip in [1, 1, 2, 2 + rng.below(2.pow(rng.below(9)))] {
+      delay = 1_000_000 - 1000 * skip - rng.below(300)
+      links.push(NetworkLink { from, to: (from + skip) % event_count, delay, span: 1 })
+    }
+  }
+
+  links
+}
+```
+Make it with `Network.from_links(25_000, ring(25_000))`, and then call `critical_cycle()`.
+
+**The right answer** is 6243131459/6250, in seconds. That's the average of the slower link from each event to the next. README.md does allow time in proportion to events times links, but gives 20 s for its slowest network of this size. A short Python program (Howard's policy iteration, in exact fractions) finds the same time in 0.3 s.
+
+**What it did.** It gave that answer after 150 s, and 164 s in another run, in programs made by `stet build` on an idle machine.
+
+| Events | `critical_cycle()` | README.md's slowest | `timetable`, at the cycle time rounded up |
+|-|-|-|-|
+| 5,000 | 4.9 s | 2 s | 0.01 s |
+| 10,000 | 21 s | | 0.01 s |
+| 25,000 | **150 to 164 s** | 20 s | 0.03 s |
+
+Unlike bug 1, it doesn't depend on the numbering. At 5,000 events, it takes 5.4 s in a random numbering, and 3.7 s in bug 1's.
+
+### For the owner to decide
+- **The ten seconds at 5,000 events have little room, even if nobody chooses the numbering.** On similar rings with mixed spans and negative delays, numbered at random, `critical_cycle` took up to 9.2 s on an idle machine, and up to 11.5 s with four of them running on its four cores. I never saw it pass ten seconds when idle, so I don't count that promise as broken here. A slower machine would break it.

@@ -19,6 +19,11 @@ const whole_line = Loop { links: [0, 1, 2], events: [0, 1, 2] }
 // A train stands for at least 150 seconds.
 fn stop(longest: Int) -> Network { network_of(3, [(0, 1, 150, 0), (1, 0, -longest, 0)]) }
 
+// No period fits the first loop into whole minutes, and the second needs 180 seconds for that.
+fn stop_and_shuttle() -> Network {
+  network_of(4, [(0, 1, 150, 0), (1, 0, -170, 0), (2, 3, 61, 0), (3, 2, 59, 1)])
+}
+
 test "offsets are the earliest multiples of the step, and slacks come from the given delays" {
   expect line().timetable_in_steps(480, 60)
     == Timetable { offsets: [0, 240, 600], slacks: [10, 10, 70, 250, 130, 190] }
@@ -65,6 +70,11 @@ test "a stop with no whole minute between its limits is refused at any period" {
       links: [0, 1],
       events: [0, 1],
     })
+}
+
+test "a longer period isn't suggested when none can help" {
+  expect stop_and_shuttle().timetable_in_steps(each(120, 180, 6000), 60) fails StepProblem(problem)
+    and problem is not :step_too_coarse(_)
 }
 
 test "a period that's too short is reported before a step that's too coarse" {

@@ -57,6 +57,12 @@ pub fn Network.timetable_in_steps(self, period: Int, step: Int) -> Timetable
       and steps_of(@links, named.links, step) * step > period * span_of(@links, named.links)
   }
 
+  // A caller who goes on lengthening the period gets past that refusal.
+  claim if fails :step_too_coarse(named) {
+    span_of(@links, named.links) >= 1
+      and any longer: Repeating { longer.period > period and @is_met_in_steps(step, longer) }
+  }
+
   // The only other refusal is for an offset or a slack that doesn't fit.
   claim if is_step_allowed and fails {
     (fails :period_too_short(_))
@@ -130,6 +136,15 @@ pub proof fn step_of_one_changes_nothing(network: Network, period: Int) {
 
 spec fn Network.are_offsets_in_steps(self, period: Int, step: Int, offsets: [Int]) -> Bool {
   step >= 1 and @are_offsets(period, offsets) and every offset in offsets { offset % step == 0 }
+}
+
+// A period and offsets of any size, whether or not they fit in Ints.
+spec data Repeating { period: Int, offsets: List<Int> }
+
+spec fn Network.is_met_in_steps(self, step: Int, times: Repeating) -> Bool {
+  step >= 1
+    and times.period % step == 0
+    and @are_offsets_in_steps(times.period, step, times.offsets)
 }
 
 spec fn Network.are_earliest_in_steps(self, period: Int, step: Int, offsets: [Int]) -> Bool {

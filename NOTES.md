@@ -1,7 +1,7 @@
 # Notes
 
 ## Open questions about the spec
-- **What if no timetable fits the step, though the period isn't below the cycle time?** The ticket doesn't say. Its line has a cycle time of 435, but in steps of 20 it needs 450, so a period of 440 can't be met. A stop of 150 to 170 seconds can't be met in whole minutes at any period. Calling these too short or a deadlock would break rule 11 or 13, so they're refused as a step that's too coarse, with a loop that doesn't fit.
+None.
 
 ## Rules that must always hold
 1. If I start or release events at their latest times, I meet every deadline.
@@ -19,6 +19,7 @@
 13. A network is refused as a deadlock exactly when some loop has no span and a delay above 0.
 14. With a step, every event happens at a multiple of the step in every round.
 15. A step of 1 gives just what asking without a step gives.
+16. If I'm told that no period fits a step, none does. If I'm told that a step is too coarse, a long enough period meets every link in that step.
 
 ## Other rules
 - Times are whole numbers. If parts of a system run at different paces, the slowest sets the cycle time.
@@ -32,6 +33,7 @@
 - A period that's too short may name any loop that needs longer, so a period that suits that loop can still be refused. The same goes for a step that's too coarse.
 - A network's cycle time is too large when its value is outside an Int's range, in either direction. Its numerator may be larger than an Int.
 - A timetable is too large if any offset or slack is. With a step, it doesn't matter whether the timetable without one would be.
-- A timetable with a step is refused for the first of these that applies: a step below 1, a period that isn't a multiple of it, a period that's too short, a step that's too coarse, and a number that's too large.
+- A timetable with a step is refused for the first of these that applies: a step below 1, a period that isn't a multiple of it, a period that's too short, a step that no period fits, a step that's too coarse, and a number that's too large.
+- The period that mends a step that's too coarse may be beyond an Int, or its timetable may be too large.
 - A period of 0 or below can be a multiple of the step too.
 - With 5,000 events, 20,000 links and 100 rounds, each call on a network takes under ten seconds, however they're numbered.

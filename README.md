@@ -149,8 +149,9 @@ This call can fail with a `StepProblem` or a `NetworkProblem`. It gives the firs
 1. `StepProblem.step_below_one(step)`.
 2. `StepProblem.period_not_multiple(period, step)`, since later rounds would fall between the steps.
 3. `NetworkProblem.period_too_short(named)`, just as without a step.
-4. `StepProblem.step_too_coarse(named)`, for a loop that fits the period, but not once each delay is rounded up to whole steps. This line's cycle time is 435, but in steps of 20 its loop takes 900 for two rounds, so a period of 440 is refused and 460 isn't. If the loop spans no rounds, as with a stop of 150 to 170 seconds in whole minutes, only another step can help.
-5. `NetworkProblem.overflow`, if one of this timetable's offsets or slacks is outside an Int's range.
+4. `StepProblem.no_period_fits(named)`, for a loop that spans no rounds, and whose delays total more than 0 once each is rounded up to whole steps. A stop of 150 to 170 seconds is one, in whole minutes. Only another step can help.
+5. `StepProblem.step_too_coarse(named)`, for a loop that spans a round and fits the period, but not once each delay is rounded up to whole steps. A longer period or another step is needed. This line's cycle time is 435, but in steps of 20 its loop takes 900 for two rounds, so a period of 440 is refused and 460 isn't.
+6. `NetworkProblem.overflow`, if one of this timetable's offsets or slacks is outside an Int's range.
 
 ## Size
 A matrix stores every entry, so n events take memory in proportion to n², which is about 400 MB for 5,000. `then` and `critical_cycle` take time in proportion to n² plus n times the number of links. `power` takes one or two products each time the rounds double. Links multiply from round to round, so a high power of a matrix with few links can cost as much as one with all of them.
@@ -195,7 +196,8 @@ For networks:
 - A timetable meets every link in every round. Without a step, its offsets are the earliest that do with none below 0, and its slacks are exact.
 - A period is refused as too short exactly when some loop needs longer, and the named loop does. So that's exactly when it's below the cycle time. Only a step below 1, or a period that isn't a multiple of the step, is refused before that.
 - With a step, every event happens at a multiple of it in every round. The offsets are the earliest such multiples that meet every link with none below 0, and the slacks are exact.
-- A step is only refused as too coarse if no timetable in that step meets every link. The named loop doesn't fit the period once each of its delays is rounded up to whole steps.
+- Unless an earlier refusal applies, you're told that no period fits a step exactly when some loop spans no rounds and its delays, each rounded up to whole steps, total more than 0. The named loop is one, and no period has a timetable in that step.
+- A step is only refused as too coarse if no timetable with that period and step meets every link, and one with a longer period does, though its numbers may not fit in an Int. The named loop spans a round, and doesn't fit the period once each of its delays is rounded up to whole steps.
 - A step of 1 gives the same timetable as no step, or the same refusal.
 - `run` gives the earliest times that meet all links and releases, with `none` as earlier than any time. `latest_times` gives the latest that meet all links and deadlines, with `:any_time` as later than any.
 - A run meets every deadline exactly when no release is after its latest time. So releasing at the latest times meets them all, and releasing any constrained event later misses one.

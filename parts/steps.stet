@@ -7,7 +7,11 @@ pub type StepProblem =
   | step_below_one(Int)
   // This holds the period, and then the step.
   | period_not_multiple(Int, Int)
-  // The loop fits the period, but not once each of its delays is rounded up to whole steps.
+  // The loop spans no rounds, and its delays total more than 0 once each is rounded up to whole
+  // steps. Only another step can help.
+  | no_period_fits(Loop)
+  // The loop spans a round and fits the period, but not once each of its delays is rounded up to
+  // whole steps. A long enough period meets every link in this step.
   | step_too_coarse(Loop)
 
 StepProblem is Shown {
@@ -16,9 +20,11 @@ StepProblem is Shown {
       :step_below_one(step) => "the step is {step}, which is below 1"
       :period_not_multiple(period, step) =>
         "the period {period} isn't a multiple of the step {step}"
+      :no_period_fits(found) =>
+        "links {found.links} through events {found.events} fit no period in this step, "
+          + "so only another step can help"
       :step_too_coarse(found) =>
-        "links {found.links} through events {found.events} need a finer step, "
-          + "or a longer period if they span a round"
+        "links {found.links} through events {found.events} need a longer period or another step"
     }
   }
 }
@@ -48,6 +54,20 @@ pub fn Network.timetable_in_steps(self, period: Int, step: Int) -> Timetable
     == (is_step_allowed and any path: List<Size> { @needs_longer(path, period) })
   claim if fails :period_too_short(named) { @timetable(period) fails :period_too_short(named) }
 
+  // Next, no period fits exactly when a loop within one round doesn't fit the step.
+  claim (fails :no_period_fits(_))
+    == (is_step_allowed
+      and not (fails :period_too_short(_))
+      and any path: List<Size> { @needs_another_step(path, step) })
+  claim if fails :no_period_fits(named) {
+    is_loop_of(@links, named) and @needs_another_step(named.links, step)
+  }
+
+  // A caller who then gives up on the step misses no timetable.
+  claim if fails :no_period_fits(_) {
+    every other: Repeating { not @is_met_in_steps(step, other) }
+  }
+
   // The step is only too coarse if no offsets in steps meet the links, and the named loop shows
   // why.
   claim if fails :step_too_coarse(named) {
@@ -66,6 +86,7 @@ pub fn Network.timetable_in_steps(self, period: Int, step: Int) -> Timetable
   // The only other refusal is for an offset or a slack that doesn't fit.
   claim if is_step_allowed and fails {
     (fails :period_too_short(_))
+      or (fails :no_period_fits(_))
       or (fails :step_too_coarse(_))
       or (fails :overflow and any exact: Offsets { @is_too_large_in_steps(period, step, exact) })
   }
@@ -79,6 +100,16 @@ pub fn Network.timetable_in_steps(self, period: Int, step: Int) -> Timetable
   if plan.add_all(longest_span: max_span) is some(found) {
     // The step is only to blame if the period isn't too short without it.
     _ = @timetable(period) catch :overflow {}
+
+    // A longer period gives more time to every link but those that stay within a round.
+    var one_round = Schedule(@event_count, links, plan.pace)
+    if one_round.add_all(longest_span: 0) is some(stuck) {
+      proof stuck_loop_rules_out_periods(self, period, step, one_round, stuck)
+      fail :no_period_fits(stuck)
+    }
+
+    proof one_round_fits_step(self, period, step, one_round)
+    proof long_period_fits_step(self, period, step, one_round)
     proof slow_loop_rules_out_steps(self, period, step, plan, found)
     fail :step_too_coarse(found)
   }
@@ -86,6 +117,7 @@ pub fn Network.timetable_in_steps(self, period: Int, step: Int) -> Timetable
   spec exact = Offsets { times: plan.offsets.map(steps => steps.value() * step) }
   proof plan_has_earliest_steps(self, period, step, plan, exact)
   proof offsets_rule_out_too_short(self, period, exact.times)
+  proof one_round_fits_step(self, period, step, plan)
   offsets = plan.offsets.map(steps => {
     as_int(steps).checked_mul(step) else fail NetworkProblem.overflow
   })
@@ -159,6 +191,10 @@ spec fn Network.is_too_large_in_steps(self, period: Int, step: Int, exact: Offse
   @are_earliest_in_steps(period, step, exact.times)
     and ((any offset in exact.times { not fits(offset) })
       or any link in @links { not fits(spare(link, period, exact.times)) })
+}
+
+spec fn Network.needs_another_step(self, path: [Size], step: Int) -> Bool {
+  is_closed(@links, path) and span_of(@links, path) == 0 and steps_of(@links, path, step) > 0
 }
 
 // The number of steps that the path takes, if each delay is rounded up to whole ones.

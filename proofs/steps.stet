@@ -87,8 +87,99 @@ proof fn slow_loop_rules_out_steps(
     offsets_bound_path(plan.links, plan.pace, other.times.map(time => time / step), found.links)
   }
 
-  prove steps_of(network.links, found.links, step) == delay_of(plan.links, found.links)
-  prove span_of(network.links, found.links) == span_of(plan.links, found.links)
+  totals_are_in_steps(network, period, step, plan, found.links)
+}
+
+proof fn totals_are_in_steps(
+  network: Network,
+  period: Int,
+  step: Int,
+  plan: Schedule,
+  path: [Size],
+) {
+  require network.is_counted_in_steps(period, step, plan)
+  claim is_closed(network.links, path) == is_closed(plan.links, path)
+  claim steps_of(network.links, path, step) == delay_of(plan.links, path)
+  claim span_of(network.links, path) == span_of(plan.links, path)
+}
+
+proof fn stuck_loop_rules_out_periods(
+  network: Network,
+  period: Int,
+  step: Int,
+  plan: Schedule,
+  stuck: Loop,
+) {
+  require network.is_counted_in_steps(period, step, plan), plan.is_too_slow(stuck)
+  require every number in stuck.links { plan.links[number].span == 0 }
+  claim is_loop_of(network.links, stuck) and network.needs_another_step(stuck.links, step)
+  claim every other: Repeating {
+    if network.is_met_in_steps(step, other) { false }
+  } by {
+    steps_bound_path(network, other.period, step, other.offsets, stuck.links)
+  }
+
+  totals_are_in_steps(network, period, step, plan, stuck.links)
+  loops.span_is_a_total(plan.links, network.event_count, stuck.links)
+}
+
+// Along a path within one round, the period makes no difference to how far apart the offsets are.
+proof fn steps_bound_path(network: Network, period: Int, step: Int, offsets: [Int], path: [Size]) {
+  require network.are_offsets_in_steps(period, step, offsets)
+  require loops.is_path(network.links, path), path.size >= 1
+  require every number in path { network.links[number].span == 0 }
+
+  spec link = network.links[path[path.size - 1]]
+
+  claim offsets[network.links[path[0]].from] / step + steps_of(network.links, path, step)
+    <= offsets[link.to] / step
+
+  decreases path.size
+
+  whole_steps_decide(link, step, 0, offsets[link.from] / step, offsets[link.to] / step)
+  if path.size > 1 {
+    steps_bound_path(network, period, step, offsets, path[..path.size - 1])
+  }
+}
+
+proof fn one_round_fits_step(network: Network, period: Int, step: Int, plan: Schedule) {
+  require network.is_counted_in_steps(period, step, plan)
+  require every number, link in plan.links { plan.is_added[number] or link.span >= 1 }
+  claim every path: List<Size> {
+    if network.needs_another_step(path, step) { false }
+  } by {
+    totals_are_in_steps(network, period, step, plan, path)
+    loops.span_is_a_total(plan.links, network.event_count, path)
+    schedule.added_links_keep_pace(plan, path)
+  }
+}
+
+// Offsets that meet the links within a round meet the others too, if one period covers what any of
+// them lacks.
+proof fn long_period_fits_step(network: Network, period: Int, step: Int, plan: Schedule) {
+  require network.is_counted_in_steps(period, step, plan), plan.is_earliest()
+  require every number, link in plan.links { plan.is_added[number] == (link.span == 0) }
+  claim any longer: Repeating {
+    longer.period > period and network.is_met_in_steps(step, longer)
+  }
+
+  spec counts = plan.offsets.map(steps => steps.value())
+  spec lacks = plan.links.map(link => counts[link.from] + link.delay - counts[link.to])
+  spec pace = max(upper_bound(lacks), Int(plan.pace.delay) + 1)
+  spec enough = Repeating { period: pace * step, offsets: counts.map(count => count * step) }
+  prove every number, link in network.links { spare(link, enough.period, enough.offsets) >= 0 } by {
+    prove lacks[number] <= link.span * pace
+    whole_steps_decide(link, step, pace, counts[link.from], counts[link.to])
+  }
+
+  prove enough.period > period and network.is_met_in_steps(step, enough)
+}
+
+spec fn upper_bound(numbers: [Int]) -> Int {
+  claim result >= 0 and every number in numbers { number <= result }
+
+  last = numbers.last() else return 0
+  max(upper_bound(numbers[..numbers.size - 1]), last)
 }
 
 proof fn offsets_rule_out_too_short(network: Network, period: Int, offsets: [Int]) {

@@ -1,6 +1,6 @@
 import maxplus { Loop, Network, NetworkProblem, StepProblem, Timetable }
 import ./helpers { Small, least, most, network_of }
-import ./network_model { Sketch }
+import ./network_model { Sketch, Span }
 
 // Its delays are in seconds, and its cycle time is 435.
 fn line() -> Network {
@@ -15,6 +15,8 @@ fn line() -> Network {
 }
 
 const whole_line = Loop { links: [0, 1, 2], events: [0, 1, 2] }
+const whole_stop = Loop { links: [0, 1], events: [0, 1] }
+const whole_shuttle = Loop { links: [2, 3], events: [2, 3] }
 
 // A train stands for at least 150 seconds.
 fn stop(longest: Int) -> Network { network_of(3, [(0, 1, 150, 0), (1, 0, -longest, 0)]) }
@@ -38,7 +40,7 @@ test "a step that divides every delay changes nothing" {
 }
 
 test "a period below the cycle time is still too short" {
-  expect line().timetable_in_steps(420, 60) fails :period_too_short(whole_line)
+  expect line().timetable_in_steps(420, each(60, 20)) fails :period_too_short(whole_line)
 }
 
 test "a period that isn't a multiple of the step is refused, even if it's too short" {
@@ -61,23 +63,32 @@ test "a period that only the step rules out isn't called too short" {
   expect line().timetable(440) succeeds
   expect line().timetable_in_steps(440, 20) fails :step_too_coarse(whole_line)
   expect line().timetable_in_steps(435, 15) fails :step_too_coarse(whole_line)
-  expect line().timetable_in_steps(460, 20).offsets == [0, 240, 600]
+  expect line().timetable_in_steps(460, 20)
+    == Timetable { offsets: [0, 240, 600], slacks: [10, 10, 30, 230, 110, 170] }
 }
 
 test "a stop with no whole minute between its limits is refused at any period" {
   expect stop(each(150, 170, 179))
-    .timetable_in_steps(each(0, 600, 6_000_000), 60) fails :step_too_coarse(Loop {
-      links: [0, 1],
-      events: [0, 1],
-    })
+    .timetable_in_steps(each(0, 600, 6_000_000), 60) fails :no_period_fits(whole_stop)
 }
 
 test "a longer period isn't suggested when none can help" {
-  expect stop_and_shuttle().timetable_in_steps(each(120, 180, 6000), 60) fails StepProblem(problem)
-    and problem is not :step_too_coarse(_)
+  expect stop_and_shuttle().timetable_in_steps(60, 60) fails :period_too_short(whole_shuttle)
+  expect stop_and_shuttle().timetable_in_steps(each(120, 180, 6000), 60) fails :no_period_fits(
+    whole_stop
+  )
 }
 
-test "a period that's too short is reported before a step that's too coarse" {
+test "another step helps where no period does" {
+  network = stop_and_shuttle()
+  expect network.timetable_in_steps(120, 30) fails :step_too_coarse(whole_shuttle)
+  expect network.timetable_in_steps(150, 30)
+    == Timetable { offsets: [0, 150, 0, 90], slacks: [0, 20, 29, 1] }
+  expect network.timetable_in_steps(120, 1)
+    == Timetable { offsets: [0, 150, 0, 61], slacks: [0, 20, 0, 0] }
+}
+
+test "a period that's too short is reported before a step that doesn't fit" {
   network = network_of(3, [(0, 1, 150, 0), (1, 0, -170, 0), (2, 2, 61, 1)])
   expect network.timetable_in_steps(60, 60) fails :period_too_short(Loop {
     links: [2],
@@ -85,10 +96,21 @@ test "a period that's too short is reported before a step that's too coarse" {
   })
 }
 
-test "a step that's too coarse is reported before a number that's too large" {
-  network = network_of(4, [(0, 1, 1, 0), (1, 0, -1, 0), (1, 2, most, 0), (2, 3, most, 0)])
-  expect network.timetable(2) fails :overflow
-  expect network.timetable_in_steps(2, 2) fails :step_too_coarse(_)
+test "a step that doesn't fit is reported before a number that's too large" {
+  far = [(1, 2, most, 0), (2, 3, most, 0)]
+  stuck = network_of(4, [(0, 1, 1, 0), (1, 0, -1, 0)] + far)
+  expect stuck.timetable(2) fails :overflow
+  expect stuck.timetable_in_steps(2, 2) fails :no_period_fits(_)
+
+  tight = network_of(4, [(0, 1, 1, 0), (1, 0, 1, 1)] + far)
+  expect tight.timetable(2) fails :overflow
+  expect tight.timetable_in_steps(2, 2) fails :step_too_coarse(_)
+}
+
+test "the longest possible stop fits the steps that divide it, and no period of another" {
+  network = network_of(2, [(0, 1, most, 0), (1, 0, -most, 0)])
+  expect network.timetable_in_steps(14, 7) == Timetable { offsets: [0, most], slacks: [0, 0] }
+  expect network.timetable_in_steps(14, 2) fails :no_period_fits(whole_stop)
 }
 
 test "a timetable in steps is only too large if one of its own offsets or slacks is" {
@@ -114,7 +136,9 @@ test "a step's problem says what's wrong" {
   expect "{StepProblem.period_not_multiple(450, 60)}"
     == "the period 450 isn't a multiple of the step 60"
   expect "{StepProblem.step_too_coarse(Loop { links: [4, 2], events: [0, 1] })}"
-    == "links [4, 2] through events [0, 1] need a finer step, or a longer period if they span a round"
+    == "links [4, 2] through events [0, 1] need a longer period or another step"
+  expect "{StepProblem.no_period_fits(Loop { links: [4, 2], events: [0, 1] })}"
+    == "links [4, 2] through events [0, 1] fit no period in this step, so only another step can help"
 }
 
 test "a step of 1 gives what no step gives" (drawn: Sketch, length: Small) {
@@ -131,8 +155,21 @@ test "a step of 1 gives what no step gives" (drawn: Sketch, length: Small) {
 
 type StepSize = Int where 1 <= it <= 6
 
-test "a timetable in steps is the plain model's" (drawn: Sketch, length: Small, size: StepSize) {
-  sketch = drawn.without_deadlocks()
+// Few drawn networks have a loop that's tight enough for a step to matter.
+fn with_tight_loop(take sketch: Sketch, wait: Small, span: Span) -> Sketch {
+  sketch.drawn[0] = (0, 1, wait, 0)
+  sketch.drawn[1] = (1, 0, -wait, span)
+  sketch
+}
+
+test "a timetable in steps is the plain model's" (
+  drawn: Sketch,
+  length: Small,
+  size: StepSize,
+  wait: Small,
+) {
+  sketch = each(drawn, with_tight_loop(drawn, wait, 0), with_tight_loop(drawn, wait, 1))
+    .without_deadlocks()
   step = sketch.number(size)
   period = sketch.number(length) / step * step
   network = sketch.network()
@@ -144,9 +181,17 @@ test "a timetable in steps is the plain model's" (drawn: Sketch, length: Small, 
     return
   }
 
+  stuck = sketch.loops()
+    .filter(found => found.span == 0 and not has_room(sketch, found.named, period, step))
+  if not stuck.is_empty() {
+    expect network.timetable_in_steps(period, step) fails :no_period_fits(named)
+      and stuck.any(found => found.named == named)
+    return
+  }
+
   offsets = sketch.offsets_in_steps(period, step) else {
     expect network.timetable_in_steps(period, step) fails :step_too_coarse(named)
-      and sketch.loops().any(found => found.named == named)
+      and sketch.loops().any(found => found.named == named and found.span >= 1)
       and not has_room(sketch, named, period, step)
     return
   }
@@ -163,6 +208,32 @@ test "a timetable in steps is the plain model's" (drawn: Sketch, length: Small, 
   timetable = network.timetable_in_steps(period, step)
   expect timetable.offsets.map(offset => i128(offset)) == offsets
   expect timetable.slacks.map(slack => i128(slack)) == slacks
+}
+
+test "lengthening the period ends, with a timetable if any period has one" (
+  drawn: Sketch,
+  step: StepSize,
+  wait: Small,
+) {
+  sketch = with_tight_loop(Sketch { ..drawn, is_huge: false }, wait, each(0, 1)).without_deadlocks()
+  network = sketch.network()
+
+  // No loop has more than five links, of at most six steps each.
+  ample = 30 * step
+  for period in 0..=ample by step {
+    _ = network.timetable_in_steps(period, step) catch problem {
+      match problem {
+        NetworkProblem.period_too_short(_) | StepProblem.step_too_coarse(_) => {
+          expect period < ample
+          continue
+        }
+        StepProblem.no_period_fits(_) => expect sketch.offsets_in_steps(ample, step) is none
+        else => fail problem
+      }
+    }
+
+    return
+  }
 }
 
 // Whether there would be a timetable if the loop's links were the only ones.

@@ -3,31 +3,11 @@
 
 import maxplus { Deadline, Network, NetworkLink, NetworkProblem, StepProblem }
 import random
+import ./checks { check, timed }
 
 const event_count = 5000
 const round_count = 100
 const last = event_count - 1
-
-fn check(name: Str, is_right: Bool) {
-  if not is_right { panic("wrong answer: {name}") }
-}
-
-// A refusal has to come in time too.
-fn timed<T, E>(name: Str, call: fn() -> T fails E) -> T fails E {
-  began = Clock.monotonic()
-  answer = call() catch problem {
-    check_time(name, began)
-    fail problem
-  }
-
-  check_time(name, began)
-  answer
-}
-
-fn check_time(name: Str, began: MonotonicTime) {
-  took = Clock.monotonic() - began
-  if took >= 10s { panic("too slow: {name} took {took}") }
-}
 
 // This is the ticket's case 8.
 fn check_ring() {

@@ -1,0 +1,22 @@
+// How the scripts check a call's answer, and the time that it takes.
+
+pub fn check(name: Str, is_right: Bool) {
+  if not is_right { panic("wrong answer: {name}") }
+}
+
+// A refusal has to come in time too.
+pub fn timed<T, E>(name: Str, call: fn() -> T fails E) -> T fails E {
+  began = Clock.monotonic()
+  answer = call() catch problem {
+    check_time(name, began)
+    fail problem
+  }
+
+  check_time(name, began)
+  answer
+}
+
+fn check_time(name: Str, began: MonotonicTime) {
+  took = Clock.monotonic() - began
+  if took >= 10s { panic("too slow: {name} took {took}") }
+}

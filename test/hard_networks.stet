@@ -1,6 +1,6 @@
 // Times calls on networks whose shape or numbering is chosen to make the package slow.
 
-import maxplus { Network, NetworkLink, NetworkProblem }
+import maxplus { Deadline, Network, NetworkLink, NetworkProblem, StepProblem }
 import random
 import ./checks { check, timed }
 
@@ -12,6 +12,20 @@ fn against_the_shuffle(event_count: Size) -> List<Int> {
 
   turns = List<Int>.filled_by(event_count, _ => rng.below(Int.max_value()))
   List<Int>.filled_by(event_count, event => event).sorted_by(event => -turns[event])
+}
+
+type Numbering = in_order | reversed | at_random | hostile
+
+fn Numbering.events(self, event_count: Size, edit rng: random.Rng) -> List<Int> {
+  var event_at = List<Int>.filled_by(event_count, place => place)
+  match self {
+    :in_order => {}
+    :reversed => event_at.reverse()
+    :at_random => rng.shuffle(edit event_at)
+    :hostile => event_at = against_the_shuffle(event_count)
+  }
+
+  event_at
 }
 
 // Turns links between places into links between the events at those places.
@@ -59,4 +73,83 @@ fn check_renumbered_ring() {
   panic("a period below the cycle time was allowed")
 }
 
-fn main() { check_renumbered_ring() }
+// Each place on a ring has a link to the next, which takes `hop`, and three that skip ahead and
+// save a little time. A lap is one round.
+fn drawn_band(hop: Int, edit rng: random.Rng) -> List<NetworkLink> {
+  reach = 4 << rng.below(6)
+  var links = List<NetworkLink>()
+  for from in 0..5000 {
+    for skip in [1, 2 + rng.below(reach), 2 + rng.below(reach), 2 + rng.below(reach)] {
+      to = from + skip
+      delay = (hop + 1) * skip - skip * skip
+      links.push(NetworkLink { from, to: to % 5000, delay, span: to / 5000 })
+    }
+  }
+
+  links
+}
+
+fn outcome_in_twos(network: Network, period: Int) -> Text {
+  _ = network.timetable_in_steps(period, 2) catch problem {
+    return match problem {
+      NetworkProblem.period_too_short(_) => "too short"
+      StepProblem.no_period_fits(_) => "no period"
+      StepProblem.step_too_coarse(_) => "too coarse"
+      else => fail problem
+    }
+  }
+
+  "timetable"
+}
+
+// Makes every call, and gets each refusal that takes a search.
+fn check_drawn_band(numbering: Numbering, edit rng: random.Rng) {
+  name = "band numbered {numbering}"
+  hop = 1001 + 2 * rng.below(1 << rng.below(42))
+  lap = 5000 * hop
+  event_at = numbering.events(5000, edit rng)
+  var links = drawn_band(hop, edit rng)
+  band = timed(name, () => Network.from_links(5000, renumbered(links, event_at)))
+
+  cycle = timed(name, () => band.critical_cycle()) else panic("a band has loops")
+  check(name, "{cycle.time}" == "{lap}")
+
+  timetable = timed(name, () => band.timetable(lap))
+  times = timed(name, () => band.run(List.filled(100, List<Int?>.filled(5000, 0))))
+  latest = timed(name, () => band.latest_times(List.filled(100, List.filled(5000, Deadline.by(0)))))
+  for place, event in event_at {
+    check(name, timetable.offsets[event] == place * hop)
+    check(name, times[99][event] == 99 * lap + place * hop)
+    check(name, latest[0][event] == :by((place + 1) * hop - 100 * lap))
+  }
+
+  check(name, timed(name, () => outcome_in_twos(band, lap - 2)) == "too short")
+  check(name, timed(name, () => outcome_in_twos(band, lap + 4998)) == "too coarse")
+  check(name, timed(name, () => outcome_in_twos(band, lap + 5000)) == "timetable")
+
+  // Now the last hop can't be stretched to an even length.
+  links[19_999] = NetworkLink { from: 4999, to: 4998, delay: -hop, span: 0 }
+  stuck = timed(name, () => Network.from_links(5000, renumbered(links, event_at)))
+  check(name, timed(name, () => outcome_in_twos(stuck, lap)) == "no period")
+
+  // Now the hops together take just longer than they may.
+  links[19_999] = NetworkLink { from: 4999, to: 0, delay: 1 - 4999 * hop, span: 0 }
+  _ = timed(
+    name,
+    () => Network.from_links(5000, renumbered(links, event_at)),
+  ) catch :deadlock(named) {
+    check(name, named.links.size == 5000)
+    return
+  }
+
+  panic("a deadlock was allowed")
+}
+
+fn main() {
+  var rng = random.new(1)
+  for numbering in Numbering.all {
+    for _ in 0..2 { check_drawn_band(numbering, edit rng) }
+  }
+
+  check_renumbered_ring()
+}

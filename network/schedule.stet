@@ -3,6 +3,11 @@
 // Links are added one at a time. If the offsets don't meet a new link, its `to` is held up, and
 // that spreads along the links that are already met. If it gets back to the link's `from`, it has
 // gone round a loop that can't keep the pace.
+//
+// The order of the links decides how long that takes. A shuffled order suits nearly any network,
+// but events can be numbered to defeat it. So a Scout gets as much time to look for the best order,
+// and if it finishes first, the schedule starts again in that one. A Scout has a far better worst
+// case, but some ordinary shapes reach it, such as a long chain whose events all lead to one hub.
 
 part search
 part slowest
@@ -11,6 +16,7 @@ part proofs/search
 part proofs/slowest
 
 import random
+import ./scout { Effort, Scout }
 import ./whole { Whole, values, zero }
 import ./loops {
   Loop, NetworkLink, Pace, are_valid, delay_of, has_no_deadlock, is_closed, is_loop_of, is_path,
@@ -90,6 +96,7 @@ pub fn Schedule.add_all(edit self, longest_span: Int) -> Loop? {
     every number, link in @links { @is_added[number] == (link.span <= longest_span) }
   }
 
+  var scout = Scout(@offsets.size, @links, @pace, longest_span), effort = Effort {}
   numbers = shuffled_numbers(@offsets.size, @links)
   for at, number in numbers {
     invariant every other, link in @links {
@@ -99,7 +106,43 @@ pub fn Schedule.add_all(edit self, longest_span: Int) -> Loop? {
     invariant every done in numbers[..at] { @is_added[done] or @links[done].span > longest_span }
 
     if @links[number].span > longest_span { continue }
-    if @add(number) is some(too_slow) { return too_slow }
+    if scout.advance(edit effort) is some(deciding) {
+      self = Schedule(@offsets.size, @links, @pace)
+      return @add_in_order(deciding + numbers, longest_span)
+    }
+
+    if @add(number, edit effort) is some(too_slow) { return too_slow }
+  }
+
+  none
+}
+
+// Adds each of these links that spans no more than this, or stops at a loop that's too slow.
+fn Schedule.add_in_order(edit self, numbers: [Size], longest_span: Int) -> Loop? {
+  proved require every is_added in @is_added { not is_added }
+  proved require every number in numbers { number < @links.size }
+  claim @links == old @links and @pace == old @pace and @offsets.size == old @offsets.size
+  claim if (old self).is_earliest() { @is_earliest() }
+  claim every number, link in @links {
+    if @is_added[number] { link.span <= longest_span }
+  }
+
+  claim if result is some(found) {
+    @is_too_slow(found) and every number in found.links { @links[number].span <= longest_span }
+  } else {
+    every number in numbers { @is_added[number] or @links[number].span > longest_span }
+  }
+
+  var effort = Effort {}
+  for at, number in numbers {
+    invariant every other, link in @links {
+      if @is_added[other] { link.span <= longest_span }
+    }
+
+    invariant every done in numbers[..at] { @is_added[done] or @links[done].span > longest_span }
+
+    if @is_added[number] or @links[number].span > longest_span { continue }
+    if @add(number, edit effort) is some(too_slow) { return too_slow }
   }
 
   none
@@ -107,7 +150,7 @@ pub fn Schedule.add_all(edit self, longest_span: Int) -> Loop? {
 
 // Adding a chain from its far end would move all of it for each link. So the events take turns in a
 // shuffled order, and a link comes once both of its ends have. That keeps long chains in pieces
-// until late. The seed comes from the numbering, so that no one numbering undoes the shuffle.
+// until late. The seed comes from the numbering, so the shuffle is only ever undone on purpose.
 fn shuffled_numbers(event_count: Size, links: [NetworkLink]) -> List<Size> {
   proved require are_valid(links, event_count)
   claim every number in result { number < links.size }
@@ -125,7 +168,7 @@ fn shuffled_numbers(event_count: Size, links: [NetworkLink]) -> List<Size> {
 
 // Moves events as little as it takes to meet one more link. If that can't be done, it changes
 // nothing, and returns the loop through that link that's furthest behind the pace.
-fn Schedule.add(edit self, number: Size) -> Loop? {
+fn Schedule.add(edit self, number: Size, edit effort: Effort) -> Loop? {
   proved require number < @links.size
   claim @links == old @links and @pace == old @pace and @offsets.size == old @offsets.size
   claim if (old self).is_earliest() { @is_earliest() }
@@ -140,7 +183,7 @@ fn Schedule.add(edit self, number: Size) -> Loop? {
 
   link = @links[number]
   starts = [Hold { event: link.to, by: zero.minus(@slack(number)) }]
-  holds = @spread(starts, only_later: true)
+  holds = @spread(starts, edit effort, only_later: true)
   if holds.has(link.from) {
     path = @path_closed_by(number, holds, proof_only(starts[0]))
     proof closed_path_is_too_slow(self, starts[0], holds, path)

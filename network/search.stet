@@ -19,6 +19,10 @@ data Hold {
 // The longest hold on each event that has one.
 type Holds = Map<Int, Hold>
 
+// These were measured against a Scout's steps, so that each of the two gets about half of the time.
+const effort_of_a_hold = 50
+const effort_of_a_link = 8
+
 // Returns the earliest times that meet the links that have been added, and aren't before these. An
 // event gets none if nothing that it waits for has a time.
 pub fn Schedule.earliest(self, ready: [Whole?]) -> List<Whole?> {
@@ -32,7 +36,8 @@ pub fn Schedule.earliest(self, ready: [Whole?]) -> List<Whole?> {
     if entry is some(time) { starts.push(Hold { event, by: time.minus(@offsets[event]) }) }
   }
 
-  holds = @spread(starts, only_later: false)
+  var effort = Effort {}
+  holds = @spread(starts, edit effort, only_later: false)
   times =
     List.filled_by(ready.size, event => holds.get(event).map(hold => @offsets[event].plus(hold.by)))
   proof holds_give_earliest(self, values(ready), starts, holds, values(times))
@@ -40,8 +45,8 @@ pub fn Schedule.earliest(self, ready: [Whole?]) -> List<Whole?> {
 }
 
 // Passes these holds on along the links that have been added. With `only_later`, it drops any hold
-// that the event's offset already meets.
-fn Schedule.spread(self, starts: [Hold], only_later: Bool) -> Holds {
+// that the event's offset already meets. It adds the work that it does to `effort`.
+fn Schedule.spread(self, starts: [Hold], edit effort: Effort, only_later: Bool) -> Holds {
   proved require every start in starts { 0 <= start.event < @offsets.size and start.depth == 0 }
   claim @are_traced(starts, result, only_later)
   claim @are_complete(starts, result, [], only_later)
@@ -67,6 +72,7 @@ fn Schedule.spread(self, starts: [Hold], only_later: Bool) -> Holds {
     proof one_hold_for_each_event(holds, @offsets.size)
     spec before = waiting.items()
     hold = waiting.take_longest() else return holds
+    effort.add(effort_of_a_hold)
     if holds.has(hold.event) {
       proof dropping_is_safe(self, starts, holds, before, hold, waiting.items(), only_later)
       continue
@@ -76,6 +82,7 @@ fn Schedule.spread(self, starts: [Hold], only_later: Bool) -> Holds {
     spec rest = waiting.items()
     holds[hold.event] = hold
     @pass_on(hold, holds, edit waiting)
+    effort.add(effort_of_a_link * @outgoing[hold.event].size)
     proof settling_is_safe(
       self,
       starts,

@@ -28,6 +28,7 @@ pub fn slowest_loop(event_count: Size, links: [NetworkLink]) -> Loop? {
   var slowest = first, schedule = Schedule(event_count, links, Pace.along(links, slowest.links))
   numbers = shuffled_numbers(event_count, links)
   for at, number in numbers {
+    invariant schedule.links == links and schedule.is_set_by(slowest)
     invariant every done in numbers[..at] { schedule.is_added[done] }
 
     schedule.add_slowing_down(number, edit slowest)
@@ -42,11 +43,12 @@ fn Schedule.add_slowing_down(edit self, number: Size, edit slowest: Loop) {
   claim @links == old @links and @is_set_by(slowest)
   claim @is_added == (old @is_added).with_item_at(number, true)
 
+  var effort = Effort {}
   loop {
     invariant @links == old @links and @is_added == old @is_added and @is_set_by(slowest)
     decreases headroom(@pace)
 
-    slowest = @add(number) else return
+    slowest = @add(number, edit effort) else return
     pace = Pace.along(@links, slowest.links)
     proof slower_loop_spans_a_round(@links, @pace, slowest.links)
     proof headroom_shrinks(@pace, pace)

@@ -5,18 +5,18 @@ pub fn check(name: Str, is_right: Bool) {
 }
 
 // A refusal has to come in time too.
-pub fn timed<T, E>(name: Str, call: fn() -> T fails E) -> T fails E {
+pub fn timed<T, E>(name: Str, call: fn() -> T fails E, limit: Duration = 10s) -> T fails E {
   began = Clock.monotonic()
   answer = call() catch problem {
-    check_time(name, began)
+    check_time(name, began, limit)
     fail problem
   }
 
-  check_time(name, began)
+  check_time(name, began, limit)
   answer
 }
 
-fn check_time(name: Str, began: MonotonicTime) {
+fn check_time(name: Str, began: MonotonicTime, limit: Duration) {
   took = Clock.monotonic() - began
-  if took >= 10s { panic("too slow: {name} took {took}") }
+  if took >= limit { panic("too slow: {name} took {took}") }
 }

@@ -1,6 +1,6 @@
 // Times calls on networks whose shape or numbering is chosen to make the package slow.
 
-import maxplus { Deadline, Network, NetworkLink, NetworkProblem, StepProblem }
+import maxplus { Deadline, Network, NetworkCycle, NetworkLink, NetworkProblem, StepProblem }
 import random
 import ./checks { check, timed }
 
@@ -145,7 +145,63 @@ fn check_drawn_band(numbering: Numbering, edit rng: random.Rng) {
   panic("a deadlock was allowed")
 }
 
+fn skipping_ring(event_count: Size, base: Int) -> List<NetworkLink> {
+  var links = List<NetworkLink>()
+  for from in 0..event_count {
+    for k, skip in [1, 1, 2, 17] {
+      delay = base - 1000 * skip - ((k + 3) * from * from + 7 * from) % 307
+      links.push(NetworkLink { from, to: (from + skip) % event_count, delay, span: 1 })
+    }
+  }
+
+  links
+}
+
+// This is the second review's ring.
+fn ring_with_random_skips(event_count: Size) -> List<NetworkLink> {
+  var rng = random.new(0), links = List<NetworkLink>()
+  for from in 0..event_count {
+    for skip in [1, 1, 2, 2 + rng.below(2.pow(rng.below(9)))] {
+      delay = 1_000_000 - 1000 * skip - rng.below(300)
+      links.push(NetworkLink { from, to: (from + skip) % event_count, delay, span: 1 })
+    }
+  }
+
+  links
+}
+
+// A ring of 5,000 events has two seconds, and a larger one has ten.
+fn timed_cycle(name: Str, event_count: Size, links: [NetworkLink]) -> NetworkCycle {
+  ring = Network.from_links(event_count, links)
+  limit = if event_count <= 5000 { 2s } else { 10s }
+  timed(name, () => ring.critical_cycle(), limit) else panic("a ring has loops")
+}
+
+fn check_skipping_rings() {
+  large = timed_cycle("large ring", 25_000, skipping_ring(25_000, 1_000_000))
+  check("large ring", "{large.time}" == "4994509583/5000" and large.links.size == 25_000)
+
+  reviewed = timed_cycle("random skips", 25_000, ring_with_random_skips(25_000))
+  check("random skips", "{reviewed.time}" == "6243131459/6250")
+
+  links = skipping_ring(5000, 0)
+  for (first, stride) in [(0, 1), (4999, -1), (0, 1237)] {
+    cycle = timed_cycle("small ring", 5000, links.map(link => NetworkLink {
+      ..link,
+      from: (first + stride * link.from) % 5000,
+      to: (first + stride * link.to) % 5000,
+    }))
+
+    check("small ring", "{cycle.time}" == "-5490387/5000" and cycle.links.size == 5000)
+  }
+
+  mixed = links.map(link => NetworkLink { ..link, span: 1 + link.from % 3 })
+  check("mixed spans", timed_cycle("mixed spans", 5000, mixed).time.text() == "-610043/1111")
+}
+
 fn main() {
+  check_skipping_rings()
+
   var rng = random.new(1)
   for numbering in Numbering.all {
     for _ in 0..2 { check_drawn_band(numbering, edit rng) }

@@ -199,13 +199,39 @@ fn check_skipping_rings() {
   check("mixed spans", timed_cycle("mixed spans", 5000, mixed).time.text() == "-610043/1111")
 }
 
-fn main() {
-  check_skipping_rings()
+// A ring like those has a great many long loops whose times barely differ.
+fn check_drawn_ring(event_count: Size, numbering: Numbering, edit rng: random.Rng) {
+  unit = 1000 << rng.below(40)
+  base = unit * (rng.below(2001) - 1000)
+  reach = 1 << rng.below(9)
+  spans = 1 << rng.below(20)
+  var links = List<NetworkLink>()
+  for from in 0..event_count {
+    span = 1 + rng.below(spans)
+    for skip in [1, 1, 2, 2 + rng.below(reach)] {
+      delay = base - unit * skip - rng.below(unit / 3)
+      links.push(NetworkLink { from, to: (from + skip) % event_count, delay, span })
+    }
+  }
 
+  name = "ring of {event_count} numbered {numbering}"
+  links = renumbered(links, numbering.events(event_count, edit rng))
+  cycle = timed_cycle(name, event_count, links)
+  total_delay = cycle.links.sum(number => i128(links[number].delay))
+  total_span = cycle.links.sum(number => links[number].span)
+  check(name, cycle.time.numerator * total_span == total_delay * cycle.time.denominator)
+}
+
+fn main() {
   var rng = random.new(1)
   for numbering in Numbering.all {
+    for event_count in [5000, 5000, 5000, 25_000] {
+      check_drawn_ring(event_count, numbering, edit rng)
+    }
+
     for _ in 0..2 { check_drawn_band(numbering, edit rng) }
   }
 
+  check_skipping_rings()
   check_renumbered_ring()
 }

@@ -35,7 +35,8 @@ pub data Pace { delay: i128, span: Size } where -(1 << 95) <= delay <= 1 << 95 a
 
 // Returns the total delay and span of these links.
 pub fn Pace.along(links: [NetworkLink], path: [Size]) -> Pace {
-  proved require is_path(links, path) and path.size <= 1 << 32 and are_valid(links, largest_size)
+  proved require every number in path { number < links.size }
+  proved require path.size <= 1 << 32 and are_valid(links, largest_size)
   claim result.delay == delay_of(links, path) and result.span == span_of(links, path)
 
   var delay: i128 = 0, span = 0

@@ -16,6 +16,7 @@ part proofs/search
 part proofs/slowest
 
 import random
+import ./pace_scout { PaceScout }
 import ./scout { Effort, Scout }
 import ./whole { Whole, values, zero }
 import ./loops {
@@ -106,9 +107,9 @@ pub fn Schedule.add_all(edit self, longest_span: Int) -> Loop? {
     invariant every done in numbers[..at] { @is_added[done] or @links[done].span > longest_span }
 
     if @links[number].span > longest_span { continue }
-    if scout.advance(edit effort) is some(deciding) {
+    if scout.advance(edit effort) is some(advice) {
       self = Schedule(@offsets.size, @links, @pace)
-      return @add_in_order(deciding + numbers, longest_span)
+      return @add_in_order(advice.links + numbers, longest_span)
     }
 
     if @add(number, edit effort) is some(too_slow) { return too_slow }

@@ -12,6 +12,10 @@ pub data Effort { units: Int = 0 }
 
 pub fn Effort.add(edit self, units: Int) { @units = @units.saturating_add(units) }
 
+// The links of a loop that's too slow, or else all those that set an offset. Each comes after the
+// one that leads to it.
+pub data Advice { links: List<Size>, is_loop: Bool = false }
+
 const effort_of_a_move = 4
 
 pub type Scout {
@@ -62,34 +66,33 @@ pub fn Scout.new(event_count: Size, links: [NetworkLink], pace: Pace, longest_sp
   }
 }
 
-// Goes on until it has used up the allowance, or has an answer. That's the links of a loop that's
-// too slow, or else all the links that set an offset. Each comes after the one that leads to it.
-pub fn Scout.advance(edit self, edit allowance: Effort) -> List<Size>? {
-  claim @link_count == old @link_count
-  claim if result is some(numbers) {
-    every number in numbers { number < @link_count }
+// Goes on until it has used up the allowance, or has its advice.
+pub fn Scout.advance(edit self, edit allowance: Effort) -> Advice? {
+  claim @link_count == old @link_count and allowance.units <= old allowance.units
+  claim if result is some(advice) {
+    every number in advice.links { number < @link_count }
   }
 
   while allowance.units > 0 {
     decreases max(allowance.units, 0)
 
-    event = @queue.pop_front() else return @causes()
+    event = @queue.pop_front() else return Advice { links: @causes() }
     allowance.add(-effort_of_a_move)
     @marks[event].is_queued = false
-    if @marks[event].state == :moved and @pass_on(event, edit allowance) is some(numbers) {
-      return numbers
+    if @marks[event].state == :moved and @pass_on(event, edit allowance) is some(advice) {
+      return advice
     }
   }
 
   none
 }
 
-// Moves the events that wait for this one, and returns the answer if that settles it.
-fn Scout.pass_on(edit self, from: Size, edit allowance: Effort) -> List<Size>? {
+// Moves the events that wait for this one, and returns the advice if that settles it.
+fn Scout.pass_on(edit self, from: Size, edit allowance: Effort) -> Advice? {
   proved require from < @marks.size
   claim @link_count == old @link_count and allowance.units <= old allowance.units
-  claim if result is some(numbers) {
-    every number in numbers { number < @link_count }
+  claim if result is some(advice) {
+    every number in advice.links { number < @link_count }
   }
 
   @marks[from].state = :passed_on
@@ -98,14 +101,16 @@ fn Scout.pass_on(edit self, from: Size, edit allowance: Effort) -> List<Size>? {
   for at in 0..@exits[from].size {
     exit = @exits[from][at]
 
-    // Beyond an i128, it has no advice to give.
-    offset = start.checked_add(exit.gap) else return List<Size>()
+    // Beyond an i128, it has no links to suggest.
+    offset = start.checked_add(exit.gap) else return Advice { links: [] }
     if offset <= @marks[exit.to].offset { continue }
 
     allowance.add(-effort_of_a_move)
     if @marks[exit.to].state == :passed_on {
       _ = @make_stale(exit.to)
-      if @marks[from].state == :stale { return @loop_closed_by(from, exit) }
+      if @marks[from].state == :stale {
+        return Advice { links: @loop_closed_by(from, exit), is_loop: true }
+      }
     }
 
     if not @marks[exit.to].is_queued { @queue.push_back(exit.to) }

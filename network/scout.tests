@@ -5,12 +5,12 @@ import ../tests/helpers { Small, most }
 import ../tests/network_model { Sketch, Span }
 
 // Returns the advice, and the effort that it took. The scout has to stop and go on at every chance.
-fn advice_of(take scout: Scout) -> (List<Size>, Int) {
+fn advice_of(take scout: Scout) -> (Advice, Int) {
   var allowance = Effort {}, total = 0
   loop {
     total += 1 - allowance.units
     allowance.units = 1
-    if scout.advance(edit allowance) is some(numbers) { return (numbers, total) }
+    if scout.advance(edit allowance) is some(advice) { return (advice, total) }
   }
 }
 
@@ -22,13 +22,15 @@ test "the advice is a loop that's too slow, or sets offsets that meet every link
 ) {
   links = sketch.links()
   pace = Pace { delay, span }
-  (numbers, _) = advice_of(Scout(sketch.event_count, links, pace, longest_span))
+  (advice, _) = advice_of(Scout(sketch.event_count, links, pace, longest_span))
+  numbers = advice.links
   too_slow = sketch.loops().filter(found => {
     found.delay * span > delay * found.span
       and found.named.links.all(number => links[number].span <= longest_span)
   })
 
-  if not too_slow.is_empty() {
+  expect advice.is_loop == not too_slow.is_empty()
+  if advice.is_loop {
     expect too_slow.any(found => found.named.links.sorted() == numbers.sorted())
     for at in 1..numbers.size { expect links[numbers[at]].from == links[numbers[at - 1]].to }
     return
@@ -64,11 +66,12 @@ test "the effort is in proportion to events times links at most, in any numberin
   }
 
   rng.shuffle(edit links)
-  (numbers, effort) = advice_of(Scout(41, links, Pace { delay: 0, span: 1 }, 0))
-  expect numbers.size == 40 and effort <= 41 * links.size * (1 + 2 * effort_of_a_move)
+  (advice, effort) = advice_of(Scout(41, links, Pace { delay: 0, span: 1 }, 0))
+  expect advice.links.size == 40 and effort <= 41 * links.size * (1 + 2 * effort_of_a_move)
 }
 
-test "there's no advice if an offset is beyond an i128" {
+test "no links are suggested if an offset is beyond an i128" {
   links = List.filled_by(5000, from => NetworkLink { from, to: from + 1, delay: most, span: 0 })
-  expect advice_of(Scout(5001, links, Pace { delay: 0, span: 1 << 52 }, 0)).0.is_empty()
+  expect advice_of(Scout(5001, links, Pace { delay: 0, span: 1 << 52 }, 0)).0
+    == Advice { links: [] }
 }

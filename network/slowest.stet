@@ -3,8 +3,16 @@
 // It adds links at the pace of the slowest loop so far. Whenever a link closes a loop that's slower
 // still, that one sets the pace. A slower pace only gives the links already added more slack, so
 // the work on those isn't lost.
+//
+// That's quick unless many links each close a slightly slower loop, as in a ring with skips. So a
+// PaceScout gets as much time, and if it finishes first, the search starts again from its loop.
 
 part of schedule
+
+// This is quicker than any real pace, so every loop that spans a round is too slow for it.
+const impossible_pace = Pace { delay: -1, span: 0 }
+
+const effort_of_rescaling = 8
 
 // Returns none if no loop spans a round.
 pub fn slowest_loop(event_count: Size, links: [NetworkLink]) -> Loop? {
@@ -17,8 +25,7 @@ pub fn slowest_loop(event_count: Size, links: [NetworkLink]) -> Loop? {
     }
   }
 
-  // This is quicker than any real pace, so every loop that spans a round is too slow for it.
-  var probe = Schedule(event_count, links, Pace { delay: -1, span: 0 })
+  var probe = Schedule(event_count, links, impossible_pace)
   first = probe.add_all(longest_span: max_span) else {
     proof no_loop_is_too_slow(probe)
 
@@ -26,24 +33,55 @@ pub fn slowest_loop(event_count: Size, links: [NetworkLink]) -> Loop? {
   }
 
   var slowest = first, schedule = Schedule(event_count, links, Pace.along(links, slowest.links))
+  var scout = PaceScout(event_count, links, first.links), effort = Effort {}
   numbers = shuffled_numbers(event_count, links)
   for at, number in numbers {
     invariant schedule.links == links and schedule.is_set_by(slowest)
     invariant every done in numbers[..at] { schedule.is_added[done] }
 
-    schedule.add_slowing_down(number, edit slowest)
+    if scout.advance(edit effort) is some(advice) {
+      probe = Schedule(event_count, links, impossible_pace)
+      return slowest_from(event_count, links, probe.add_in_order(advice, max_span) else slowest)
+    }
+
+    schedule.add_slowing_down(number, edit slowest, edit effort)
   }
 
   proof no_loop_is_too_slow(schedule)
   slowest
 }
 
-fn Schedule.add_slowing_down(edit self, number: Size, edit slowest: Loop) {
+// Moves from this loop to ever slower ones, until the whole network keeps the pace of one.
+fn slowest_from(event_count: Size, links: [NetworkLink], take slowest: Loop) -> Loop {
+  proved require are_valid(links, event_count) and has_no_deadlock(links)
+  proved require can_set_pace(links, slowest)
+  claim can_set_pace(links, result) and is_slowest(links, result.links)
+
+  var pace = Pace.along(links, slowest.links)
+  loop {
+    invariant can_set_pace(links, slowest)
+    invariant pace.delay == delay_of(links, slowest.links)
+      and pace.span == span_of(links, slowest.links)
+    decreases headroom(pace)
+
+    var schedule = Schedule(event_count, links, pace)
+    slowest = schedule.add_all(longest_span: max_span) else {
+      proof no_loop_is_too_slow(schedule)
+
+      return slowest
+    }
+
+    pace = Pace.along(links, slowest.links)
+    proof slower_loop_spans_a_round(links, schedule.pace, slowest.links)
+    proof headroom_shrinks(schedule.pace, pace)
+  }
+}
+
+fn Schedule.add_slowing_down(edit self, number: Size, edit slowest: Loop, edit effort: Effort) {
   proved require number < @links.size and has_no_deadlock(@links) and @is_set_by(slowest)
   claim @links == old @links and @is_set_by(slowest)
   claim @is_added == (old @is_added).with_item_at(number, true)
 
-  var effort = Effort {}
   loop {
     invariant @links == old @links and @is_added == old @is_added and @is_set_by(slowest)
     decreases headroom(@pace)
@@ -53,6 +91,7 @@ fn Schedule.add_slowing_down(edit self, number: Size, edit slowest: Loop) {
     proof slower_loop_spans_a_round(@links, @pace, slowest.links)
     proof headroom_shrinks(@pace, pace)
     @slow_to(pace)
+    effort.add(effort_of_rescaling * @offsets.size)
   }
 }
 

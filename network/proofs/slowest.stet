@@ -2,12 +2,14 @@
 
 part of schedule
 
+spec fn can_set_pace(links: [NetworkLink], named: Loop) -> Bool {
+  is_loop_of(links, named) and named.links.size <= 1 << 32 and span_of(links, named.links) >= 1
+}
+
 spec fn Schedule.is_set_by(self, slowest: Loop) -> Bool {
-  is_loop_of(@links, slowest)
-    and slowest.links.size <= 1 << 32
+  can_set_pace(@links, slowest)
     and @pace.delay == delay_of(@links, slowest.links)
     and @pace.span == span_of(@links, slowest.links)
-    and @pace.span >= 1
     and every offset in @offsets { offset.value() >= 0 }
 }
 

@@ -5,10 +5,10 @@ import random
 import ./checks { check, timed }
 
 // Returns the event at each place, such that the package's shuffle gives the last place the first
-// turn. It copies that shuffle, for four links from each event, listed in the order of the events.
-fn against_the_shuffle(event_count: Size) -> List<Int> {
+// turn. It copies that shuffle, so the links have to come from the same events once renumbered.
+fn against_the_shuffle(event_count: Size, links: [NetworkLink]) -> List<Int> {
   var rng = random.new(0)
-  for link in 0..4 * event_count { rng = random.new(i128(rng.next()) + link / 4) }
+  for link in links { rng = random.new(i128(rng.next()) + link.from) }
 
   turns = List<Int>.filled_by(event_count, _ => rng.below(Int.max_value()))
   List<Int>.filled_by(event_count, event => event).sorted_by(event => -turns[event])
@@ -16,13 +16,18 @@ fn against_the_shuffle(event_count: Size) -> List<Int> {
 
 type Numbering = in_order | reversed | at_random | hostile
 
-fn Numbering.events(self, event_count: Size, edit rng: random.Rng) -> List<Int> {
+fn Numbering.events(
+  self,
+  event_count: Size,
+  links: [NetworkLink],
+  edit rng: random.Rng,
+) -> List<Int> {
   var event_at = List<Int>.filled_by(event_count, place => place)
   match self {
     :in_order => {}
     :reversed => event_at.reverse()
     :at_random => rng.shuffle(edit event_at)
-    :hostile => event_at = against_the_shuffle(event_count)
+    :hostile => event_at = against_the_shuffle(event_count, links)
   }
 
   event_at
@@ -50,7 +55,7 @@ fn check_renumbered_ring() {
   }
 
   name = "renumbered ring"
-  event_at = against_the_shuffle(5000)
+  event_at = against_the_shuffle(5000, links)
   ring = timed(name, () => Network.from_links(5000, renumbered(links, event_at)))
   cycle = timed("{name}'s cycle", () => ring.critical_cycle()) else panic("a ring has loops")
   check("{name}'s cycle", "{cycle.time}" == "5000000")
@@ -107,8 +112,8 @@ fn check_drawn_band(numbering: Numbering, edit rng: random.Rng) {
   name = "band numbered {numbering}"
   hop = 1001 + 2 * rng.below(1 << rng.below(42))
   lap = 5000 * hop
-  event_at = numbering.events(5000, edit rng)
   var links = drawn_band(hop, edit rng)
+  event_at = numbering.events(5000, links, edit rng)
   band = timed(name, () => Network.from_links(5000, renumbered(links, event_at)))
 
   cycle = timed(name, () => band.critical_cycle()) else panic("a band has loops")
@@ -215,11 +220,37 @@ fn check_drawn_ring(event_count: Size, numbering: Numbering, edit rng: random.Rn
   }
 
   name = "ring of {event_count} numbered {numbering}"
-  links = renumbered(links, numbering.events(event_count, edit rng))
+  links = renumbered(links, numbering.events(event_count, links, edit rng))
   cycle = timed_cycle(name, event_count, links)
   total_delay = cycle.links.sum(number => i128(links[number].delay))
   total_span = cycle.links.sum(number => links[number].span)
   check(name, cycle.time.numerator * total_span == total_delay * cycle.time.denominator)
+}
+
+// This is built to slow the scouts. A hub has to be passed on again for each link of a long chain,
+// and the links that close the chain make them try a great many paces.
+fn check_chain_with_hub(numbering: Numbering, edit rng: random.Rng) {
+  (last, hub, end) = (4997, 4998, 4999)
+  var links = List<NetworkLink>()
+  for from in 0..last {
+    links.push(NetworkLink { from, to: from + 1, delay: 1 << 50, span: 0 })
+    links.push(NetworkLink { from, to: hub, delay: 0, span: 0 })
+  }
+
+  rises = List<Int>.filled_by(120, at => (2 + at % 2) << (at / 2))
+  for rise in rises + rises.reversed().map(less => (1 << 62) - less) {
+    links.push(NetworkLink { from: last, to: 0, delay: Int.min_value() + rise, span: 1 })
+  }
+
+  for delay in links.size..19_997 {
+    links.push(NetworkLink { from: hub, to: end, delay, span: 0 })
+  }
+
+  name = "chain with a hub numbered {numbering}"
+  event_at = numbering.events(last, links, edit rng) + [last, hub, end]
+  chain = timed(name, () => Network.from_links(5000, renumbered(links, event_at)))
+  cycle = timed(name, () => chain.critical_cycle()) else panic("the chain is closed")
+  check(name, "{cycle.time}" == "{(last << 50) - (1 << 62) - 2}")
 }
 
 fn main() {
@@ -230,6 +261,7 @@ fn main() {
     }
 
     for _ in 0..2 { check_drawn_band(numbering, edit rng) }
+    check_chain_with_hub(numbering, edit rng)
   }
 
   check_skipping_rings()

@@ -4,10 +4,11 @@
 // that spreads along the links that are already met. If it gets back to the link's `from`, it has
 // gone round a loop that can't keep the pace.
 //
-// The order of the links decides how long that takes. A shuffled order suits nearly any network,
-// but events can be numbered to defeat it. So a Scout gets as much time to look for the best order,
-// and if it finishes first, the schedule starts again in that one. A Scout has a far better worst
-// case, but some ordinary shapes reach it, such as a long chain whose events all lead to one hub.
+// The order of the links decides how long that takes. A shuffled order suits most networks, but not
+// those in which nearly every link moves many events. So a Scout gets as much time to look for the
+// best order, and if it finishes first, the schedule starts again in that one. A Scout has a far
+// better worst case, but some ordinary shapes reach it, such as a long chain whose events all lead
+// to one hub.
 
 part search
 part slowest
@@ -16,6 +17,7 @@ part proofs/search
 part proofs/slowest
 
 import random
+import sha256 { Sha256 }
 import ./pace_scout { PaceScout }
 import ./scout { Effort, Scout }
 import ./whole { Whole, values, zero }
@@ -151,20 +153,33 @@ fn Schedule.add_in_order(edit self, numbers: [Size], longest_span: Int) -> Loop?
 
 // Adding a chain from its far end would move all of it for each link. So the events take turns in a
 // shuffled order, and a link comes once both of its ends have. That keeps long chains in pieces
-// until late. The seed comes from the numbering, so the shuffle is only ever undone on purpose.
+// until late.
 fn shuffled_numbers(event_count: Size, links: [NetworkLink]) -> List<Size> {
   proved require are_valid(links, event_count)
   claim every number in result { number < links.size }
   claim every number in 0..links.size { result.has(number) }
 
-  var rng = random.new(0)
-  for link in links { rng = random.new(i128(rng.next()) + link.from) }
-
+  var rng = random.new(seed_of(event_count, links))
   turns = List<Int>.filled_by(event_count, _ => rng.below(Int.max_value()))
   var numbers = List<Size>.filled_by(links.size, number => number)
   rng.shuffle(edit numbers)
   numbers.sort_by_int(number => max(turns[links[number].from], turns[links[number].to]))
   numbers
+}
+
+// This is a cryptographic hash of the whole network, so that renumbering it to suit one shuffle
+// only brings another. With a weaker hash, a spare link could be chosen to bring the first one
+// back.
+fn seed_of(event_count: Size, links: [NetworkLink]) -> u64 {
+  var hash = Sha256()
+  hash.add(u64(event_count).le_bytes())
+  for link in links {
+    for field in [link.from, link.to, link.delay, link.span] {
+      hash.add(u64.wrap(field).le_bytes())
+    }
+  }
+
+  hash.digest().load_le64(0)
 }
 
 // Moves events as little as it takes to meet one more link. If that can't be done, it changes

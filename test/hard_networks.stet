@@ -4,8 +4,8 @@ import maxplus { Deadline, Network, NetworkCycle, NetworkLink, NetworkProblem, S
 import random
 import ./checks { check, timed }
 
-// Returns the event at each place, such that the package's shuffle gives the last place the first
-// turn. It copies that shuffle, so the links have to come from the same events once renumbered.
+// Returns the event at each place, as the first review numbered them. A shuffle that's seeded only
+// by the events that the links come from would give the last place the first turn.
 fn against_the_shuffle(event_count: Size, links: [NetworkLink]) -> List<Int> {
   var rng = random.new(0)
   for link in links { rng = random.new(i128(rng.next()) + link.from) }

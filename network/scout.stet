@@ -16,7 +16,7 @@ pub fn Effort.add(edit self, units: Int) { @units = @units.saturating_add(units)
 // one that leads to it.
 pub data Advice { links: List<Size>, is_loop: Bool = false }
 
-const effort_of_a_move = 4
+const effort_of_a_move = 8
 
 pub type Scout {
   pub readonly link_count: Size,

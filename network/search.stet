@@ -20,8 +20,8 @@ data Hold {
 type Holds = Map<Int, Hold>
 
 // These were measured against a Scout's steps, so that each of the two gets about half of the time.
-const effort_of_a_hold = 50
-const effort_of_a_link = 8
+const effort_of_a_hold = 40
+const effort_of_a_link = 2
 
 // Returns the earliest times that meet the links that have been added, and aren't before these. An
 // event gets none if nothing that it waits for has a time.

@@ -80,14 +80,14 @@ fn check_renumbered_ring() {
 
 // Each place on a ring has a link to the next, which takes `hop`, and three that skip ahead and
 // save a little time. A lap is one round.
-fn drawn_band(hop: Int, edit rng: random.Rng) -> List<NetworkLink> {
+fn drawn_band(event_count: Size, hop: Int, edit rng: random.Rng) -> List<NetworkLink> {
   reach = 4 << rng.below(6)
   var links = List<NetworkLink>()
-  for from in 0..5000 {
+  for from in 0..event_count {
     for skip in [1, 2 + rng.below(reach), 2 + rng.below(reach), 2 + rng.below(reach)] {
       to = from + skip
       delay = (hop + 1) * skip - skip * skip
-      links.push(NetworkLink { from, to: to % 5000, delay, span: to / 5000 })
+      links.push(NetworkLink { from, to: to % event_count, delay, span: to / event_count })
     }
   }
 
@@ -112,7 +112,7 @@ fn check_drawn_band(numbering: Numbering, edit rng: random.Rng) {
   name = "band numbered {numbering}"
   hop = 1001 + 2 * rng.below(1 << rng.below(42))
   lap = 5000 * hop
-  var links = drawn_band(hop, edit rng)
+  var links = drawn_band(5000, hop, edit rng)
   event_at = numbering.events(5000, links, edit rng)
   band = timed(name, () => Network.from_links(5000, renumbered(links, event_at)))
 
@@ -148,6 +148,14 @@ fn check_drawn_band(numbering: Numbering, edit rng: random.Rng) {
   }
 
   panic("a deadlock was allowed")
+}
+
+// This takes too long in a shuffled order, so it shows that a Scout's advice is taken.
+fn check_large_band(edit rng: random.Rng) {
+  links = drawn_band(25_000, 1000, edit rng)
+  band = timed("large band", () => Network.from_links(25_000, links), 2s)
+  timetable = timed("large band", () => band.timetable(25_000_000), 2s)
+  check("large band", timetable.offsets == List.filled_by(25_000, place => 1000 * place))
 }
 
 fn skipping_ring(event_count: Size, base: Int) -> List<NetworkLink> {
@@ -264,6 +272,7 @@ fn main() {
     check_chain_with_hub(numbering, edit rng)
   }
 
+  check_large_band(edit rng)
   check_skipping_rings()
   check_renumbered_ring()
 }

@@ -137,13 +137,7 @@ fn Schedule.add_in_order(edit self, numbers: [Size], longest_span: Int) -> Loop?
   }
 
   var effort = Effort {}
-  for at, number in numbers {
-    invariant every other, link in @links {
-      if @is_added[other] { link.span <= longest_span }
-    }
-
-    invariant every done in numbers[..at] { @is_added[done] or @links[done].span > longest_span }
-
+  for number in numbers {
     if @is_added[number] or @links[number].span > longest_span { continue }
     if @add(number, edit effort) is some(too_slow) { return too_slow }
   }

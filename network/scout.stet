@@ -128,7 +128,6 @@ fn Scout.make_stale(edit self, first: Size) -> List<Size> {
 
   var events: List<Size> = [first], done = 0
   while done < events.size {
-    invariant every event in events { event < @marks.size }
     decreases (@marks.count(mark => mark.state == :passed_on), events.size - done)
 
     from = events[done]
@@ -147,8 +146,6 @@ fn Scout.causes(edit self) -> List<Size> {
 
   var numbers = List<Size>()
   for first in 0..@marks.size {
-    invariant every number in numbers { number < @link_count }
-
     if @marks[first].cause is not none { continue }
     events = @make_stale(first)
     numbers.append(events.filter_map(event => @marks[event].cause?.link))

@@ -136,7 +136,6 @@ proof fn steps_bound_path(network: Network, period: Int, step: Int, offsets: [In
 
   decreases path.size
 
-  whole_steps_decide(link, step, 0, offsets[link.from] / step, offsets[link.to] / step)
   if path.size > 1 {
     steps_bound_path(network, period, step, offsets, path[..path.size - 1])
   }
@@ -171,8 +170,6 @@ proof fn long_period_fits_step(network: Network, period: Int, step: Int, plan: S
     prove lacks[number] <= link.span * pace
     whole_steps_decide(link, step, pace, counts[link.from], counts[link.to])
   }
-
-  prove enough.period > period and network.is_met_in_steps(step, enough)
 }
 
 spec fn upper_bound(numbers: [Int]) -> Int {

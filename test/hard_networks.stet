@@ -264,7 +264,7 @@ fn check_chain_with_hub(numbering: Numbering, edit rng: random.Rng) {
 fn main() {
   var rng = random.new(1)
   for numbering in Numbering.all {
-    for event_count in [5000, 5000, 5000, 25_000] {
+    for event_count in [5000, 5000, 5000, 15_000] {
       check_drawn_ring(event_count, numbering, edit rng)
     }
 

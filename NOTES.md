@@ -20,6 +20,7 @@ None.
 14. With a step, every event happens at a multiple of the step in every round.
 15. A step of 1 gives just what asking without a step gives.
 16. If I'm told that no period fits a step, none does. If I'm told that a step is too coarse, a long enough period meets every link in that step.
+17. With 5,000 events, 20,000 links and 100 rounds, each call on a network takes under ten seconds, however the events and links are numbered.
 
 ## Other rules
 - Times are whole numbers. If parts of a system run at different paces, the slowest sets the cycle time.
@@ -36,4 +37,4 @@ None.
 - A timetable with a step is refused for the first of these that applies: a step below 1, a period that isn't a multiple of it, a period that's too short, a step that no period fits, a step that's too coarse, and a number that's too large.
 - The period that mends a step that's too coarse may be beyond an Int, or its timetable may be too large.
 - A period of 0 or below can be a multiple of the step too.
-- With 5,000 events, 20,000 links and 100 rounds, each call on a network takes under ten seconds, however they're numbered.
+- The cycle time of a ring with skips, like the second review's, takes under two seconds on an idle machine with 5,000 events, and under ten with 25,000.

@@ -163,14 +163,18 @@ A matrix stores every entry, so n events take memory in proportion to n², which
 | 1,000 events, 4,000 links | | | 60 s |
 | 5,000 events, 20,000 links | 2 s, and 1.5 GB in all | 2 s, and 430 MB in all | |
 
-A network takes memory in proportion to its events and links, plus the table in `run` and `latest_times`. Those two take time in proportion to the rounds times the events and links, and a logarithm of that. The other calls can take time in proportion to events times links, or a little more. A search has room for 2^32 − 1 events, and more than that counts as running out of memory.
+A network takes memory in proportion to its events and links, plus the table in `run` and `latest_times`. Those two take time in proportion to the rounds times the events and links, and a logarithm of that. `from_links` and the timetables can take time in proportion to events times links, and `critical_cycle` can take that for each pace that it tries, but most networks take far less. A search has room for 2^32 − 1 events, and more than that counts as running out of memory.
 
-| The slowest networks that I could make, on one core | `from_links`, `timetable` | `critical_cycle` | `run` or `latest_times`, 100 rounds |
+| Measured on one core | `from_links`, `timetable` | `critical_cycle` | `run` or `latest_times`, 100 rounds |
 |-|-|-|-|
-| 5,000 events, 20,000 links | 0.7 s | 2 s | 0.6 s, and 40 MB in all |
-| 25,000 events, 100,000 links | 8 s | 20 s | 4 s, and 160 MB in all |
+| 5,000 events, 20,000 links: the slowest that I could make | 0.4 s | 1.3 s | 0.6 s, and 40 MB in all |
+| 25,000 events, 100,000 links: the slowest that I could make | 9 s | 20 s | 4 s, and 160 MB in all |
+| 5,000 events in a ring, with skips of 1, 1, 2 and 17 | 0.01 s | 0.03 to 0.1 s | 0.1 s |
+| 25,000 events in such a ring | 0.05 s | 0.15 to 1 s | 0.9 s |
 
-`timetable_in_steps` takes about as long as `timetable`, or up to twice as long to refuse a period as too short or a step as too coarse.
+I tried 33 shapes, each numbered in order, in reverse and at random. They included rings with fixed and random skips, grids, hubs and random links. The slowest for `from_links`, `timetable` and `critical_cycle` were rings with skips whose events all lead to one hub. The order in which those calls take the links comes from a cryptographic hash of the whole network, so events can't be numbered to suit it.
+
+`timetable_in_steps` takes about as long as `timetable`. It can take twice as long to refuse a period as too short, and three times as long to say that no period fits or that the step is too coarse.
 
 ## What's proved
 The proofs cover any size and any delays, and rely on the claims of Stet's own libraries.
@@ -206,5 +210,5 @@ For networks:
 
 ## What's only tested, or checked as it runs
 - Tested: how values print, and which fault is reported if a network's link or a table has several.
-- Measured, and not proved: time and memory.
+- Measured, and not proved: time and memory. The searches that only save time, by suggesting which links to take first, are tested against a plain model. No answer relies on their being right.
 - Checked on every call, with a panic: an index that's out of range in `get` or `set`, and a negative size or number of rounds.

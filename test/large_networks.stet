@@ -40,7 +40,7 @@ fn check_ring_in_minutes() {
 }
 
 // Each place on a ring has a link to the next four, and a skip saves a little time. So nearly every
-// link that's added moves all that's after it, which makes this the slowest shape that's known.
+// link that's added moves all that's after it, which is slow in a shuffled order.
 fn band(event_at: [Int], step: Int, closing_span: Int) -> List<NetworkLink> {
   var links = List<NetworkLink>()
   for place in reverse 0..event_count {
@@ -92,7 +92,7 @@ fn check_band(event_at: [Int], step: Int) {
   panic("a period below the cycle time was allowed")
 }
 
-// A link to the next place takes 999, which is 1,000 in steps of 2. The refusals need two searches.
+// A link to the next place takes 999, which is 1,000 in steps of 2. A refusal needs more searches.
 fn check_band_in_steps(event_at: [Int]) {
   network = Network.from_links(event_count, band(event_at, 999, 1))
 

@@ -28,6 +28,15 @@ test "the latest starts can be run forward again" {
   expect matrix.apply(starts) == [10, 11]
 }
 
+test "one stage's latest starts can be the deadlines of the stage before" {
+  cut = Matrix.from_rows([[2], [5]])
+  join = Matrix.from_rows([[7, 1], [none, 3], [none, none]])
+  deadlines: List<Deadline> = [:by(20), :by(12), :by(0)]
+  expect join.latest_starts(deadlines) == [:by(13), :by(9)]
+  expect cut.latest_starts(join.latest_starts(deadlines)) == [:by(4)]
+  expect cut.then(join).latest_starts(deadlines) == [:by(4)]
+}
+
 test "a finish with no deadline may not fit, even from the latest starts" {
   matrix = Matrix.from_rows([[0], [most]])
   expect matrix.latest_starts([:by(1), :any_time]) == [:by(1)]

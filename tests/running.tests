@@ -26,6 +26,14 @@ test "a link from before round 0 holds nothing up" {
     == [[0], [4], [8], [13], [17]]
 }
 
+test "a link of the longest span takes effect in a run that's long enough" {
+  var releases = List.filled(1_000_001, List<Int?>.filled(1, none))
+  releases[0][0] = 5
+  times = network_of(1, [(0, 0, 7, 1_000_000)]).run(releases)
+  expect times.size == 1_000_001 and times[0] == [5] and times[1_000_000] == [12]
+  expect times[1..1_000_000].all(row => row == [none])
+}
+
 test "a run is only too large if one of its times is" {
   network = network_of(2, [(0, 1, least, 0)])
   expect network.run([[0, none]]) == [[0, least]]

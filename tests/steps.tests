@@ -131,6 +131,27 @@ test "a timetable in steps is only too large if one of its own offsets or slacks
   expect network_of(2, [(0, 1, 1, 0), (0, 1, 1 - most, 0)]).timetable_in_steps(0, 2) fails :overflow
 }
 
+test "a step is too coarse even if no longer period fits in an Int" {
+  network = network_of(2, [(0, 1, most - 2, 0), (1, 0, 1, 1)])
+  expect network.timetable_in_steps(most - 1, 2) fails :step_too_coarse(Loop {
+    links: [0, 1],
+    events: [0, 1],
+  })
+
+  expect network.timetable_in_steps(most - 1, 1)
+    == Timetable { offsets: [0, most - 2], slacks: [0, 0] }
+}
+
+test "a period of 0 or below is fitted to a step like any other" {
+  network = network_of(2, [(0, 1, -50, 1), (1, 0, -95, 1)])
+  both = Loop { links: [0, 1], events: [0, 1] }
+  expect network.critical_cycle() is some(cycle) and "{cycle.time}" == "-145/2"
+  expect network.timetable_in_steps(-120, 60) fails :period_too_short(both)
+  expect network.timetable_in_steps(-60, 60) fails :step_too_coarse(both)
+  expect network.timetable_in_steps(0, 60) == Timetable { offsets: [0, 0], slacks: [50, 95] }
+  expect network.timetable_in_steps(-60, 30) == Timetable { offsets: [0, 30], slacks: [20, 5] }
+}
+
 test "a step's problem says what's wrong" {
   expect "{StepProblem.step_below_one(-60)}" == "the step is -60, which is below 1"
   expect "{StepProblem.period_not_multiple(450, 60)}"

@@ -29,6 +29,15 @@ test "a timetable is only too large if an offset or a slack is" {
   expect network_of(1, [(0, 0, -1, 1)]).timetable(most) fails :overflow
 }
 
+test "a cycle time that rounds up to the largest Int only fits that period" {
+  network = network_of(2, [(0, 1, most, 0), (1, 0, most - 1, 2)])
+  expect network.critical_cycle() is some(cycle)
+    and "{cycle.time}" == "18446744073709551613/2"
+    and cycle.time.rounded_up() == most
+  expect network.timetable(most) == Timetable { offsets: [0, most], slacks: [0, 1] }
+  expect network.timetable(most - 1) fails :period_too_short(Loop { links: [0, 1], events: [0, 1] })
+}
+
 test "every period is too short if the cycle time is too large" {
   expect network_of(2, [(0, 1, most, 0), (1, 0, most, 1)])
     .timetable(each(least, 0, most)) fails :period_too_short(Loop { links: [0, 1], events: [0, 1] })

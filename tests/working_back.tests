@@ -37,6 +37,14 @@ test "a link into a round past the table constrains nothing" {
   expect latest(network, [[none, 0], [none, 0], [none, 0]]) == [[-9, 0], [none, 0], [none, 0]]
 }
 
+test "a link of the longest span takes effect in a table that's long enough" {
+  var due = List.filled(1_000_001, List<Int?>.filled(1, none))
+  due[1_000_000][0] = 12
+  times = latest(network_of(1, [(0, 0, 7, 1_000_000)]), due)
+  expect times.size == 1_000_001 and times[0] == [5] and times[1_000_000] == [12]
+  expect times[1..1_000_000].all(row => row == [none])
+}
+
 test "working back is only too large if a latest time is" {
   forward = network_of(2, [(0, 1, most, 0)])
   expect latest(forward, [[none, -1]]) == [[least, -1]]

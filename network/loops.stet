@@ -4,6 +4,10 @@ part proofs/loops
 
 pub const max_span = 1_000_000
 
+// No loop that a search finds has more links than this, since the search keeps each of the loop's
+// events in a Map, and a Map has no room for more. That's what keeps a loop's totals within a Pace.
+pub const max_loop_size = 1 << 32
+
 // A `proved require` that calls code, even `Size.largest()`, fails test/importer.sh.
 const largest_size = 1 << 56
 
@@ -30,13 +34,13 @@ pub fn Loop.along(links: [NetworkLink], path: [Size]) -> Loop {
 }
 
 // Allows `delay` for every `span` rounds. It needn't be in lowest terms. The limits are the totals
-// of 2^32 links, which is more than a search can hold.
+// of `max_loop_size` links.
 pub data Pace { delay: i128, span: Size } where -(1 << 95) <= delay <= 1 << 95 and span <= 1 << 52
 
 // Returns the total delay and span of these links.
 pub fn Pace.along(links: [NetworkLink], path: [Size]) -> Pace {
   proved require every number in path { number < links.size }
-  proved require path.size <= 1 << 32 and are_valid(links, largest_size)
+  proved require path.size <= max_loop_size and are_valid(links, largest_size)
   claim result.delay == delay_of(links, path) and result.span == span_of(links, path)
 
   var delay: i128 = 0, span = 0

@@ -5,7 +5,7 @@
 // that barely differ. So it strides ahead until the network keeps a pace, and then halves the range
 // that's left. As with a Scout, what it finds is only advice.
 
-import ./loops { NetworkLink, Pace, are_valid, max_span }
+import ./loops { NetworkLink, Pace, are_valid, max_loop_size, max_span }
 import ./scout { Effort, Scout }
 
 // The range is measured in ticks for each round. If they were finer, a Scout's offsets could
@@ -36,7 +36,7 @@ pub type PaceScout {
 // Starts from any loop that spans a round.
 pub fn PaceScout.new(event_count: Size, links: [NetworkLink], first: [Size]) -> PaceScout {
   proved require are_valid(links, event_count)
-  proved require first.size <= 1 << 32 and every number in first { number < links.size }
+  proved require first.size <= max_loop_size and every number in first { number < links.size }
   claim result.links == links
 
   pace = Pace.along(links, first)
@@ -63,7 +63,7 @@ pub fn PaceScout.advance(edit self, edit allowance: Effort) -> List<Size>? {
     decreases max(allowance.units, 0)
 
     advice = try @scout.advance(edit allowance)
-    if advice.is_loop and advice.links.size <= 1 << 32 {
+    if advice.is_loop and advice.links.size <= max_loop_size {
       @slowest = advice.links
       @pace = Pace.along(@links, @slowest)
       @trial = next_trial(@first_pace, @pace, @kept) else @pace

@@ -23,7 +23,7 @@ import ./scout { Effort, Scout }
 import ./whole { Whole, values, zero }
 import ./loops {
   Loop, NetworkLink, Pace, are_valid, delay_of, has_no_deadlock, is_closed, is_loop_of, is_path,
-  is_slowest, is_valid, max_span, repeats_no_event, span_of,
+  is_slowest, is_valid, max_loop_size, max_span, repeats_no_event, span_of,
 }
 
 pub type Schedule {
@@ -273,10 +273,9 @@ spec fn slack_of(link: NetworkLink, offsets: [Whole], pace: Pace) -> Int {
   offsets[link.to].value() - offsets[link.from].value() - pace.gap_of(link)
 }
 
-// A loop that's found also has no more links than a Map has room for.
 pub spec fn Schedule.is_too_slow(self, found: Loop) -> Bool {
   is_loop_of(@links, found)
-    and found.links.size <= 1 << 32
+    and found.links.size <= max_loop_size
     and @pace.excess(@links, found.links) > 0
 }
 

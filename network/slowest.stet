@@ -18,7 +18,9 @@ const effort_of_rescaling = 8
 pub fn slowest_loop(event_count: Size, links: [NetworkLink]) -> Loop? {
   proved require are_valid(links, event_count) and has_no_deadlock(links)
   claim if result is some(found) {
-    is_loop_of(links, found) and found.links.size <= 1 << 32 and is_slowest(links, found.links)
+    is_loop_of(links, found)
+      and found.links.size <= max_loop_size
+      and is_slowest(links, found.links)
   } else {
     every path: List<Size> {
       if is_closed(links, path) { span_of(links, path) == 0 }

@@ -3,7 +3,9 @@
 part of schedule
 
 spec fn can_set_pace(links: [NetworkLink], named: Loop) -> Bool {
-  is_loop_of(links, named) and named.links.size <= 1 << 32 and span_of(links, named.links) >= 1
+  is_loop_of(links, named)
+    and named.links.size <= max_loop_size
+    and span_of(links, named.links) >= 1
 }
 
 spec fn Schedule.is_set_by(self, slowest: Loop) -> Bool {
@@ -23,7 +25,7 @@ pub proof fn no_loop_is_too_slow(plan: Schedule) {
 }
 
 proof fn slower_loop_spans_a_round(links: [NetworkLink], pace: Pace, path: [Size]) {
-  require has_no_deadlock(links), is_closed(links, path), path.size <= 1 << 32
+  require has_no_deadlock(links), is_closed(links, path), path.size <= max_loop_size
   require span_of(links, path) >= 0, pace.excess(links, path) > 0
   claim span_of(links, path) >= 1
 }

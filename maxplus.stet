@@ -35,7 +35,10 @@ import ./fraction { is_sum_of_ints }
 import ./network/loops {
   are_valid, delay_of, has_no_deadlock, is_closed, is_loop_of, is_slowest, max_span, span_of,
 }
-import ./network/schedule { Schedule, is_no_later, is_row_no_later, slowest_loop, waits }
+import ./network/schedule { Schedule, slowest_loop }
+import ./terms {
+  Offsets, Rows, Times, all_fit, fits, has_width, is_no_later, is_row_no_later, waits,
+}
 
 pub type Fraction = fraction.Fraction
 
@@ -227,8 +230,4 @@ fn check_size(expected: Size, found: Size) fails Problem {
 fn narrowed(time: i128?) -> Int? fails Problem {
   exact = time else return none
   Int.of(exact) else fail :overflow
-}
-
-spec fn fits(time: Int?) -> Bool {
-  if time is some(t) { Int.min_value() <= t <= Int.max_value() } else { true }
 }

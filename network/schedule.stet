@@ -18,6 +18,7 @@ part proofs/slowest
 
 import random
 import sha256 { Sha256 }
+import ../terms { Times, is_no_later, is_row_no_later, waits }
 import ./pace_scout { PaceScout }
 import ./scout { Effort, Scout }
 import ./whole { Whole, values, zero }
@@ -277,22 +278,6 @@ pub spec fn Schedule.is_too_slow(self, found: Loop) -> Bool {
   is_loop_of(@links, found)
     and found.links.size <= max_loop_size
     and @pace.excess(@links, found.links) > 0
-}
-
-// A time of any size for each event, or none for an event that's before any time.
-pub spec data Times { of: List<Int?> }
-
-pub spec fn is_no_later(time: Int?, other: Int?) -> Bool {
-  if time is some(first) { other is some(second) and first <= second } else { true }
-}
-
-pub spec fn is_row_no_later(row: [Int?], other: [Int?]) -> Bool {
-  row.size == other.size and every event, time in row { is_no_later(time, other[event]) }
-}
-
-// The event at `to` is at least this long after the one at `from`.
-pub spec fn waits(from: Int?, delay: Int, to: Int?) -> Bool {
-  if from is some(first) { to is some(second) and first + delay <= second } else { true }
 }
 
 pub spec fn Schedule.is_met_by(self, times: [Int?]) -> Bool {

@@ -97,13 +97,3 @@ spec fn column(rows: [List<Int?>], from: Int) -> List<Int?> {
 spec fn held_back(time: Int?, start: Int?, delay: Int) -> Int? {
   if start is some(begun) { max(time else (begun + delay), begun + delay) } else { time }
 }
-
-spec fn has_width(rows: [List<Int?>], width: Int) -> Bool {
-  every row in rows { row.size == width }
-}
-
-spec fn all_fit(rows: [List<Int?>]) -> Bool {
-  every row in rows {
-    every time in row { fits(time) }
-  }
-}

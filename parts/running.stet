@@ -71,9 +71,6 @@ fn Network.ready_times(self, releases: [Int?], earlier: [List<Whole?>]) -> List<
   ready
 }
 
-// A table of times of any size, whether or not they fit in Ints.
-spec data Rows { of: List<List<Int?>> }
-
 // These are the earliest times that meet all links and releases. None is earlier than any time.
 spec fn Network.is_run(self, releases: [List<Int?>], times: [List<Int?>]) -> Bool {
   @meets_links(times) and are_no_later(releases, times) and every other: Rows {

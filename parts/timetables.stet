@@ -52,9 +52,6 @@ pub proof fn timetable_meets_every_round(network: Network, period: Int, round: I
   }
 }
 
-// Offsets of any size, whether or not they fit in Ints.
-spec data Offsets { times: List<Int> }
-
 spec fn spare(link: NetworkLink, period: Int, offsets: [Int]) -> Int {
   require 0 <= link.from < offsets.size, 0 <= link.to < offsets.size
 

@@ -29,7 +29,7 @@ proof fn plan_has_earliest_offsets(network: Network, period: Int, plan: Schedule
       every event, offset in exact.times { offset <= other.times[event] }
     }
   } by {
-    spec times = schedule.Times { of: other.times.map(time => some(time)) }
+    spec times = Times { of: other.times.map(time => some(time)) }
     prove plan.could_be_offsets(times)
   }
 }

@@ -64,7 +64,7 @@ proof fn plan_has_earliest_steps(
     }
   } by {
     steps_meet_plan(network, period, step, plan, other.times)
-    spec times = schedule.Times { of: other.times.map(time => some(time / step)) }
+    spec times = Times { of: other.times.map(time => some(time / step)) }
     prove plan.could_be_offsets(times)
   }
 }

@@ -1,7 +1,14 @@
-// Timing matrices for processes in which each event waits for the slowest of the things before it.
+// Timing for processes in which each event waits for the slowest of the things before it.
 //
-// The entry in row `to` and column `from` is the delay from event `from` to event `to`. It's none
-// if there's no link between them, which is not the same as a delay of 0.
+// In a Matrix, every link leads one round on. The entry in row `to` and column `from` is the delay
+// from event `from` to event `to`. It's none if there's no link between them, which is not the same
+// as a delay of 0.
+//
+// A Network is a list of links, each of which may stay within a round or span many. It has a cycle
+// time and latest times as a matrix does, and timetables too.
+//
+// This file has the Matrix itself. The other calls are in parts/, with their claims, and the lemmas
+// for those are in proofs/. The searches that a Network relies on are in network/.
 
 pub module
 
@@ -33,7 +40,7 @@ part proofs/single_spans
 import ./network/whole { Whole, values }
 import ./fraction { is_sum_of_ints }
 import ./network/loops {
-  are_valid, delay_of, has_no_deadlock, is_closed, is_loop_of, is_slowest, max_span, span_of,
+  Pace, are_valid, delay_of, has_no_deadlock, is_closed, is_loop_of, is_slowest, max_span, span_of,
 }
 import ./network/schedule { Schedule, slowest_loop }
 import ./terms {

@@ -95,7 +95,7 @@ pub proof fn without_a_loop_it_stops(matrix: Matrix, starts: [Int?], rounds: Rou
 }
 
 // With n events, the leeway is (n - 1) * (longest delay - cycle time).
-spec fn leeway(event_count: Int, longest_delay: Int, pace: Pace) -> Int {
+spec fn leeway(event_count: Int, longest_delay: Int, pace: MatrixPace) -> Int {
   (event_count - 1) * (longest_delay * pace.links - pace.delay)
 }
 

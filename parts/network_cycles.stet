@@ -32,7 +32,7 @@ pub fn Network.critical_cycle(self) -> NetworkCycle? fails NetworkProblem {
 
   proof one_round_rules_out_deadlock(self)
   slowest = try slowest_loop(@event_count, @links)
-  pace = loops.Pace.along(@links, slowest.links)
+  pace = Pace.along(@links, slowest.links)
   if not (i128(Int.min_value()) * pace.span <= pace.delay <= i128(Int.max_value()) * pace.span) {
     fail :overflow
   }

@@ -80,7 +80,7 @@ pub fn Network.from_links(event_count: Size, links: [NetworkLink]) -> Network fa
     if not (0 <= link.span <= max_span) { fail :span_out_of_range(number, link.span) }
   }
 
-  var one_round = Schedule(event_count, links, loops.Pace { delay: 0, span: 1 })
+  var one_round = Schedule(event_count, links, Pace { delay: 0, span: 1 })
   if one_round.add_all(longest_span: 0) is some(found) {
     proof loops.span_is_a_total(links, event_count, found.links)
     fail :deadlock(found)

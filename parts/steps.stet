@@ -96,7 +96,7 @@ pub fn Network.timetable_in_steps(self, period: Int, step: Int) -> Timetable
 
   // Events are a whole number of steps apart, so a delay takes up all of any step that it begins.
   links = @links.map(link => NetworkLink { ..link, delay: link.delay.ceil_div(step) })
-  var plan = Schedule(@event_count, links, loops.Pace { delay: period / step, span: 1 })
+  var plan = Schedule(@event_count, links, Pace { delay: period / step, span: 1 })
   if plan.add_all(longest_span: max_span) is some(found) {
     // The step is only to blame if the period isn't too short without it.
     _ = @timetable(period) catch :overflow {}

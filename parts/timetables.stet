@@ -26,7 +26,7 @@ pub fn Network.timetable(self, period: Int) -> Timetable fails NetworkProblem {
     fails :overflow and any exact: Offsets { @is_too_large(period, exact) }
   }
 
-  var plan = Schedule(@event_count, @links, loops.Pace { delay: period, span: 1 })
+  var plan = Schedule(@event_count, @links, Pace { delay: period, span: 1 })
   if plan.add_all(longest_span: max_span) is some(found) {
     proof one_round_rules_out_deadlock(self)
     proof loops.span_is_a_total(@links, @event_count, found.links)

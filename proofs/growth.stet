@@ -43,7 +43,7 @@ proof fn power_goes_round_by_round(rows: [List<Int?>], starts: [Int?], rounds: I
 
 proof fn stays_within_lag(
   rows: [List<Int?>],
-  pace: Pace,
+  pace: MatrixPace,
   starts: [Int?],
   last_start: Int,
   rounds: Int,
@@ -116,7 +116,7 @@ proof fn loop_stays_on_pace(
 }
 
 // The position of the event with the greatest lag.
-spec fn most_lagging(rows: [List<Int?>], pace: Pace, events: [Size]) -> Int {
+spec fn most_lagging(rows: [List<Int?>], pace: MatrixPace, events: [Size]) -> Int {
   require has_width(rows, rows.size), events.size >= 1, every event in events { event < rows.size }
   claim 0 <= result < events.size
   claim every event in events {
@@ -133,7 +133,7 @@ spec fn most_lagging(rows: [List<Int?>], pace: Pace, events: [Size]) -> Int {
 
 proof fn keeps_its_lag(
   rows: [List<Int?>],
-  pace: Pace,
+  pace: MatrixPace,
   events: [Size],
   starts: [Int?],
   first_start: Int,
@@ -163,7 +163,7 @@ proof fn keeps_its_lag(
 
 proof fn loop_link_is_tight(
   rows: [List<Int?>],
-  pace: Pace,
+  pace: MatrixPace,
   events: [Size],
   previous: Int,
   at: Int,
@@ -181,7 +181,7 @@ proof fn loop_link_is_tight(
 }
 
 // The pace is this loop's average delay, and every event keeps it.
-spec fn sets_pace(rows: [List<Int?>], events: [Size], pace: Pace) -> Bool {
+spec fn sets_pace(rows: [List<Int?>], events: [Size], pace: MatrixPace) -> Bool {
   is_loop(rows, events)
     and pace.links >= 1
     and pace.delay * events.size == loop_delay(rows, events) * pace.links
@@ -190,7 +190,12 @@ spec fn sets_pace(rows: [List<Int?>], events: [Size], pace: Pace) -> Bool {
 
 // How large a lag can be.
 
-proof fn lag_is_within_leeway(rows: [List<Int?>], pace: Pace, longest_delay: Int, event: Int) {
+proof fn lag_is_within_leeway(
+  rows: [List<Int?>],
+  pace: MatrixPace,
+  longest_delay: Int,
+  event: Int,
+) {
   require has_width(rows, rows.size), 0 <= event < rows.size
   require every row in rows { none_above(row, longest_delay) }
   require pace.links >= 1, pace.delay <= longest_delay * pace.links

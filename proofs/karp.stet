@@ -9,12 +9,12 @@
 part of maxplus
 
 // An allowance of `delay` for every `links` links. Before a loop has been found it's -1 for 0
-// links, which is below any real pace.
-spec data Pace { delay: Int, links: Int }
+// links, which is below any real pace. A network's Pace counts the rounds that links span instead.
+spec data MatrixPace { delay: Int, links: Int }
 
-spec fn pace_of(cycle: Cycle?) -> Pace {
-  found = cycle else return Pace { delay: -1, links: 0 }
-  Pace { delay: found.time.numerator, links: found.time.denominator }
+spec fn pace_of(cycle: Cycle?) -> MatrixPace {
+  found = cycle else return MatrixPace { delay: -1, links: 0 }
+  MatrixPace { delay: found.time.numerator, links: found.time.denominator }
 }
 
 // The delay of the slowest route of this many links to each event, from anywhere.
@@ -102,7 +102,7 @@ proof fn traced_route_is_slowest(rows: [List<Int?>], came_from: [List<Size>], ro
 // Cutting out a loop.
 
 // The slowest route of n links to `end` is behind a shorter one by no more than the pace allows.
-spec fn keeps_pace(rows: [List<Int?>], end: Int, pace: Pace) -> Bool {
+spec fn keeps_pace(rows: [List<Int?>], end: Int, pace: MatrixPace) -> Bool {
   require has_width(rows, rows.size), 0 <= end < rows.size
 
   long = longest(rows, rows.size)[end] else return true
@@ -112,14 +112,20 @@ spec fn keeps_pace(rows: [List<Int?>], end: Int, pace: Pace) -> Bool {
   }
 }
 
-proof fn keeps_slower_pace(rows: [List<Int?>], end: Int, pace: Pace, slower: Pace) {
+proof fn keeps_slower_pace(rows: [List<Int?>], end: Int, pace: MatrixPace, slower: MatrixPace) {
   require has_width(rows, rows.size), 0 <= end < rows.size, keeps_pace(rows, end, pace)
   require pace.links >= 1 or (pace.links == 0 and pace.delay < 0)
   require slower.links >= 1, pace.delay * slower.links <= slower.delay * pace.links
   claim keeps_pace(rows, end, slower)
 }
 
-proof fn cut_loop_sets_pace(rows: [List<Int?>], route: [Size], begin: Int, end: Int, pace: Pace) {
+proof fn cut_loop_sets_pace(
+  rows: [List<Int?>],
+  route: [Size],
+  begin: Int,
+  end: Int,
+  pace: MatrixPace,
+) {
   require is_slowest_route(rows, route), 0 <= begin < end < route.size, route[begin] == route[end]
   require pace.links >= 1,
     pace.delay * (end - begin) == route_delay(rows, route[begin..=end]) * pace.links
@@ -165,7 +171,7 @@ proof fn link_extends(rows: [List<Int?>], length: Int, from: Int, to: Int) {
 // No loop is slower than a pace that every event keeps.
 
 // How far behind the pace any route of at most `length` links gets to an event, times `pace.links`.
-spec fn lag(rows: [List<Int?>], pace: Pace, event: Int, length: Int) -> Int {
+spec fn lag(rows: [List<Int?>], pace: MatrixPace, event: Int, length: Int) -> Int {
   require has_width(rows, rows.size), 0 <= event < rows.size, length >= 0
   claim every shorter in 0..=length {
     if longest(rows, shorter)[event] is some(total) {
@@ -184,7 +190,7 @@ spec fn lag(rows: [List<Int?>], pace: Pace, event: Int, length: Int) -> Int {
   max(others, total * pace.links - pace.delay * length)
 }
 
-proof fn link_keeps_pace(rows: [List<Int?>], pace: Pace, from: Int, to: Int, delay: Int) {
+proof fn link_keeps_pace(rows: [List<Int?>], pace: MatrixPace, from: Int, to: Int, delay: Int) {
   require has_width(rows, rows.size), 0 <= from < rows.size, 0 <= to < rows.size
   require rows[to][from] == delay, pace.links >= 0, keeps_pace(rows, to, pace)
   claim lag(rows, pace, from, rows.size - 1) + delay * pace.links - pace.delay
@@ -205,7 +211,7 @@ proof fn link_keeps_pace(rows: [List<Int?>], pace: Pace, from: Int, to: Int, del
   }
 }
 
-proof fn route_keeps_pace(rows: [List<Int?>], pace: Pace, route: [Size]) {
+proof fn route_keeps_pace(rows: [List<Int?>], pace: MatrixPace, route: [Size]) {
   require is_route(rows, route),
     pace.links >= 0,
     every end in 0..rows.size { keeps_pace(rows, end, pace) }
@@ -222,7 +228,7 @@ proof fn route_keeps_pace(rows: [List<Int?>], pace: Pace, route: [Size]) {
   }
 }
 
-proof fn no_loop_is_slower(rows: [List<Int?>], pace: Pace, events: [Size]) {
+proof fn no_loop_is_slower(rows: [List<Int?>], pace: MatrixPace, events: [Size]) {
   require is_loop(rows, events),
     pace.links >= 0,
     every end in 0..rows.size { keeps_pace(rows, end, pace) }

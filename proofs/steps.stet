@@ -184,12 +184,12 @@ proof fn offsets_rule_out_too_short(network: Network, period: Int, offsets: [Int
   claim every path: List<Size> {
     if network.needs_longer(path, period) { false }
   } by {
-    offsets_bound_path(network.links, loops.Pace { delay: period, span: 1 }, offsets, path)
+    offsets_bound_path(network.links, Pace { delay: period, span: 1 }, offsets, path)
   }
 }
 
 // Around a loop the offsets cancel, so a loop that's too slow for the pace rules out any offsets.
-proof fn offsets_bound_path(links: [NetworkLink], pace: loops.Pace, offsets: [Int], path: [Size]) {
+proof fn offsets_bound_path(links: [NetworkLink], pace: Pace, offsets: [Int], path: [Size]) {
   require are_valid(links, offsets.size), loops.is_path(links, path), path.size >= 1
   require every link in links { offsets[link.from] + pace.gap_of(link) <= offsets[link.to] }
   claim offsets[links[path[0]].from] + pace.excess(links, path)

@@ -1,4 +1,4 @@
-// A loop is the same wherever it begins, and offsets that meet its links rule out its being slow.
+// A loop is the same wherever it begins, and a path's totals add up link by link.
 
 part of loops
 

@@ -16,11 +16,10 @@ part proofs/schedule
 part proofs/search
 part proofs/slowest
 
-import random
-import sha256 { Sha256 }
 import ../terms { Times, is_no_later, is_row_no_later, waits }
 import ./pace_scout { PaceScout }
 import ./scout { Effort, Scout }
+import ./shuffle { shuffled_numbers }
 import ./whole { Whole, values, zero }
 import ./loops {
   Loop, NetworkLink, Pace, are_valid, delay_of, has_no_deadlock, is_closed, is_loop_of, is_path,
@@ -144,37 +143,6 @@ fn Schedule.add_in_order(edit self, numbers: [Size], longest_span: Int) -> Loop?
   }
 
   none
-}
-
-// Adding a chain from its far end would move all of it for each link. So the events take turns in a
-// shuffled order, and a link comes once both of its ends have. That keeps long chains in pieces
-// until late.
-fn shuffled_numbers(event_count: Size, links: [NetworkLink]) -> List<Size> {
-  proved require are_valid(links, event_count)
-  claim every number in result { number < links.size }
-  claim every number in 0..links.size { result.has(number) }
-
-  var rng = random.new(seed_of(event_count, links))
-  turns = List<Int>.filled_by(event_count, _ => rng.below(Int.max_value()))
-  var numbers = List<Size>.filled_by(links.size, number => number)
-  rng.shuffle(edit numbers)
-  numbers.sort_by_int(number => max(turns[links[number].from], turns[links[number].to]))
-  numbers
-}
-
-// This is a cryptographic hash of the whole network, so that renumbering it to suit one shuffle
-// only brings another. With a weaker hash, a spare link could be chosen to bring the first one
-// back.
-fn seed_of(event_count: Size, links: [NetworkLink]) -> u64 {
-  var hash = Sha256()
-  hash.add(u64(event_count).le_bytes())
-  for link in links {
-    for field in [link.from, link.to, link.delay, link.span] {
-      hash.add(u64.wrap(field).le_bytes())
-    }
-  }
-
-  hash.digest().load_le64(0)
 }
 
 // Moves events as little as it takes to meet one more link. If that can't be done, it changes

@@ -5,15 +5,13 @@
 // that barely differ. So it strides ahead until the network keeps a pace, and then halves the range
 // that's left. As with a Scout, what it finds is only advice.
 
+import ./effort { Effort }
 import ./loops { NetworkLink, Pace, are_valid, max_loop_size, max_span }
-import ./scout { Effort, Scout }
+import ./scout { Scout }
 
 // The range is measured in ticks for each round. If they were finer, a Scout's offsets could
 // outgrow an i128 in a network of 65,000 events.
 const ticks_in_a_unit = 1 << 48
-
-// What it takes to set up a Scout, for each event and link.
-const effort_of_a_start = 12
 
 pub type PaceScout {
   event_count: Size,
@@ -52,17 +50,18 @@ pub fn PaceScout.new(event_count: Size, links: [NetworkLink], first: [Size]) -> 
   }
 }
 
-// Goes on until it has used up the allowance, or has the slowest loop's links in running order.
-pub fn PaceScout.advance(edit self, edit allowance: Effort) -> List<Size>? {
+// Goes on until it has done as much work as its rival, or has the slowest loop's links in running
+// order.
+pub fn PaceScout.catch_up(edit self, rival: Effort) -> List<Size>? {
   claim @links == old @links
   claim if result is some(numbers) {
     every number in numbers { number < @links.size }
   }
 
-  while allowance.units > 0 {
-    decreases max(allowance.units, 0)
+  while @scout.effort.is_behind(rival) {
+    decreases max(rival.units - @scout.effort.units, 0)
 
-    advice = try @scout.advance(edit allowance)
+    advice = try @scout.catch_up(rival)
     if advice.is_loop and advice.links.size <= max_loop_size {
       @slowest = advice.links
       @pace = Pace.along(@links, @slowest)
@@ -74,8 +73,10 @@ pub fn PaceScout.advance(edit self, edit allowance: Effort) -> List<Size>? {
       @trial = @pace
     }
 
-    @scout = Scout(@event_count, @links, @trial, max_span)
-    allowance.add(-effort_of_a_start * (1 + @event_count + @links.size))
+    var effort = copy @scout.effort
+    effort.add(Effort.of(:set_up_scout, @event_count))
+    effort.add(Effort.of(:set_up_scout, @links.size + 1))
+    @scout = Scout(@event_count, @links, @trial, max_span, effort)
   }
 
   none

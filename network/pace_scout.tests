@@ -5,8 +5,8 @@ import ../tests/network_model { Sketch }
 fn advice_of(take search: PaceScout) -> (List<Size>, Int) {
   var trials: List<Pace> = [search.trial]
   loop {
-    var allowance = Effort { units: 1 }
-    if search.advance(edit allowance) is some(numbers) { return (numbers, trials.size) }
+    just_ahead = Effort { units: search.scout.effort.units + 1 }
+    if search.catch_up(just_ahead) is some(numbers) { return (numbers, trials.size) }
     if trials.last() != search.trial { trials.push(search.trial) }
   }
 }

@@ -17,8 +17,9 @@ part proofs/search
 part proofs/slowest
 
 import ../terms { Times, is_no_later, is_row_no_later, waits }
+import ./effort { Effort }
 import ./pace_scout { PaceScout }
-import ./scout { Effort, Scout }
+import ./scout { Scout }
 import ./shuffle { shuffled_numbers }
 import ./whole { Whole, values, zero }
 import ./loops {
@@ -38,6 +39,9 @@ pub type Schedule {
 
   // The numbers of the links that come from each event.
   outgoing: List<List<Size>>,
+
+  // The work that adding links has taken so far.
+  effort: Effort = Effort {},
 }
   claim are_valid(@links, @offsets.size) and @is_added.size == @links.size
   claim @outgoing.size == @offsets.size and are_outgoing(@links, @outgoing)
@@ -99,7 +103,7 @@ pub fn Schedule.add_all(edit self, longest_span: Int) -> Loop? {
     every number, link in @links { @is_added[number] == (link.span <= longest_span) }
   }
 
-  var scout = Scout(@offsets.size, @links, @pace, longest_span), effort = Effort {}
+  var scout = Scout(@offsets.size, @links, @pace, longest_span)
   numbers = shuffled_numbers(@offsets.size, @links)
   for at, number in numbers {
     invariant every other, link in @links {
@@ -109,12 +113,12 @@ pub fn Schedule.add_all(edit self, longest_span: Int) -> Loop? {
     invariant every done in numbers[..at] { @is_added[done] or @links[done].span > longest_span }
 
     if @links[number].span > longest_span { continue }
-    if scout.advance(edit effort) is some(advice) {
+    if scout.catch_up(@effort) is some(advice) {
       self = Schedule(@offsets.size, @links, @pace)
       return @add_in_order(advice.links + numbers, longest_span)
     }
 
-    if @add(number, edit effort) is some(too_slow) { return too_slow }
+    if @add(number) is some(too_slow) { return too_slow }
   }
 
   none
@@ -136,18 +140,17 @@ fn Schedule.add_in_order(edit self, numbers: [Size], longest_span: Int) -> Loop?
     every number in numbers { @is_added[number] or @links[number].span > longest_span }
   }
 
-  var effort = Effort {}
   for number in numbers {
     if @is_added[number] or @links[number].span > longest_span { continue }
-    if @add(number, edit effort) is some(too_slow) { return too_slow }
+    if @add(number) is some(too_slow) { return too_slow }
   }
 
   none
 }
 
-// Moves events as little as it takes to meet one more link. If that can't be done, it changes
+// Moves events as little as it takes to meet one more link. If that can't be done, it moves
 // nothing, and returns the loop through that link that's furthest behind the pace.
-fn Schedule.add(edit self, number: Size, edit effort: Effort) -> Loop? {
+fn Schedule.add(edit self, number: Size) -> Loop? {
   proved require number < @links.size
   claim @links == old @links and @pace == old @pace and @offsets.size == old @offsets.size
   claim if (old self).is_earliest() { @is_earliest() }
@@ -162,7 +165,8 @@ fn Schedule.add(edit self, number: Size, edit effort: Effort) -> Loop? {
 
   link = @links[number]
   starts = [Hold { event: link.to, by: zero.minus(@slack(number)) }]
-  holds = @spread(starts, edit effort, only_later: true)
+  (holds, effort) = @spread(starts, only_later: true)
+  @effort.add(effort)
   if holds.has(link.from) {
     path = @path_closed_by(number, holds, proof_only(starts[0]))
     proof closed_path_is_too_slow(self, starts[0], holds, path)

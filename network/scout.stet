@@ -4,22 +4,16 @@
 // it follows each link at most once for each event. What it finds is only advice on which links a
 // schedule should add first, so a mistake here can cost time, but can't make an answer wrong.
 
+import ./effort { Effort }
 import ./loops { NetworkLink, Pace, are_valid }
-
-// A count of work, in units of about the time that it takes to look at a link. It's not read from a
-// clock, since the same input always has to name the same loop.
-pub data Effort { units: Int = 0 }
-
-pub fn Effort.add(edit self, units: Int) { @units = @units.saturating_add(units) }
 
 // The links of a loop that's too slow, or else all those that set an offset. Each comes after the
 // one that leads to it.
 pub data Advice { links: List<Size>, is_loop: Bool = false }
 
-const effort_of_a_move = 8
-
 pub type Scout {
   pub readonly link_count: Size,
+  pub readonly effort: Effort,
 
   // The links that come from each event.
   exits: List<List<Exit>>,
@@ -47,10 +41,17 @@ data Cause { link: Size, from: Size }
 // offset isn't worth passing on.
 type State = moved | passed_on | stale
 
-// It leaves out any link that spans more than `longest_span`.
-pub fn Scout.new(event_count: Size, links: [NetworkLink], pace: Pace, longest_span: Int) -> Scout {
+// It leaves out any link that spans more than `longest_span`. If it takes over from another Scout,
+// it counts on from that one's effort.
+pub fn Scout.new(
+  event_count: Size,
+  links: [NetworkLink],
+  pace: Pace,
+  longest_span: Int,
+  effort: Effort = Effort {},
+) -> Scout {
   proved require are_valid(links, event_count)
-  claim result.link_count == links.size
+  claim result.link_count == links.size and result.effort == effort
 
   var exits = List.filled(event_count, List<Exit>())
   for number, link in links {
@@ -60,44 +61,43 @@ pub fn Scout.new(event_count: Size, links: [NetworkLink], pace: Pace, longest_sp
 
   Scout {
     link_count: links.size,
+    effort,
     exits,
     marks: List.filled(event_count, Mark {}),
     queue: Deque.of(List<Size>.filled_by(event_count, event => event)),
   }
 }
 
-// Goes on until it has used up the allowance, or has its advice.
-pub fn Scout.advance(edit self, edit allowance: Effort) -> Advice? {
-  claim @link_count == old @link_count and allowance.units <= old allowance.units
+// Goes on until it has done as much work as its rival, or has its advice.
+pub fn Scout.catch_up(edit self, rival: Effort) -> Advice? {
+  claim @link_count == old @link_count and @effort.units >= old @effort.units
   claim if result is some(advice) {
     every number in advice.links { number < @link_count }
   }
 
-  while allowance.units > 0 {
-    decreases max(allowance.units, 0)
+  while @effort.is_behind(rival) {
+    decreases max(rival.units - @effort.units, 0)
 
     event = @queue.pop_front() else return Advice { links: @causes() }
-    allowance.add(-effort_of_a_move)
+    @effort.add(Effort.of(:move_event))
     @marks[event].is_queued = false
-    if @marks[event].state == :moved and @pass_on(event, edit allowance) is some(advice) {
-      return advice
-    }
+    if @marks[event].state == :moved and @pass_on(event) is some(advice) { return advice }
   }
 
   none
 }
 
 // Moves the events that wait for this one, and returns the advice if that settles it.
-fn Scout.pass_on(edit self, from: Size, edit allowance: Effort) -> Advice? {
+fn Scout.pass_on(edit self, from: Size) -> Advice? {
   proved require from < @marks.size
-  claim @link_count == old @link_count and allowance.units <= old allowance.units
+  claim @link_count == old @link_count and @effort.units >= old @effort.units
   claim if result is some(advice) {
     every number in advice.links { number < @link_count }
   }
 
   @marks[from].state = :passed_on
   start = @marks[from].offset
-  allowance.add(-@exits[from].size)
+  @effort.add(Effort.of(:look_at_link, @exits[from].size))
   for at in 0..@exits[from].size {
     exit = @exits[from][at]
 
@@ -105,7 +105,7 @@ fn Scout.pass_on(edit self, from: Size, edit allowance: Effort) -> Advice? {
     offset = start.checked_add(exit.gap) else return Advice { links: [] }
     if offset <= @marks[exit.to].offset { continue }
 
-    allowance.add(-effort_of_a_move)
+    @effort.add(Effort.of(:move_event))
     if @marks[exit.to].state == :passed_on {
       _ = @make_stale(exit.to)
       if @marks[from].state == :stale {
@@ -123,7 +123,7 @@ fn Scout.pass_on(edit self, from: Size, edit allowance: Effort) -> Advice? {
 // Marks this event and all that it has moved, directly or not. Returns them, each after its cause.
 fn Scout.make_stale(edit self, first: Size) -> List<Size> {
   proved require first < @marks.size
-  claim @link_count == old @link_count and @exits == old @exits
+  claim @link_count == old @link_count and @exits == old @exits and @effort == old @effort
   claim every event in result { event < @marks.size }
 
   var events: List<Size> = [first], done = 0
@@ -142,7 +142,8 @@ fn Scout.make_stale(edit self, first: Size) -> List<Size> {
 }
 
 fn Scout.causes(edit self) -> List<Size> {
-  claim @link_count == old @link_count and every number in result { number < @link_count }
+  claim @link_count == old @link_count and @effort == old @effort
+  claim every number in result { number < @link_count }
 
   var numbers = List<Size>()
   for first in 0..@marks.size {

@@ -6,11 +6,9 @@ import ../tests/network_model { Sketch, Span }
 
 // Returns the advice, and the effort that it took. The scout has to stop and go on at every chance.
 fn advice_of(take scout: Scout) -> (Advice, Int) {
-  var allowance = Effort {}, total = 0
   loop {
-    total += 1 - allowance.units
-    allowance.units = 1
-    if scout.advance(edit allowance) is some(advice) { return (advice, total) }
+    just_ahead = Effort { units: scout.effort.units + 1 }
+    if scout.catch_up(just_ahead) is some(advice) { return (advice, scout.effort.units) }
   }
 }
 
@@ -67,7 +65,8 @@ test "the effort is in proportion to events times links at most, in any numberin
 
   rng.shuffle(edit links)
   (advice, effort) = advice_of(Scout(41, links, Pace { delay: 0, span: 1 }, 0))
-  expect advice.links.size == 40 and effort <= 41 * links.size * (1 + 2 * effort_of_a_move)
+  expect advice.links.size == 40
+    and effort <= 41 * links.size * (1 + Effort.of(:move_event, 2).units)
 }
 
 test "no links are suggested if an offset is beyond an i128" {

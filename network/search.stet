@@ -19,10 +19,6 @@ data Hold {
 // The longest hold on each event that has one.
 type Holds = Map<Int, Hold>
 
-// These were measured against a Scout's steps, so that each of the two gets about half of the time.
-const effort_of_a_hold = 40
-const effort_of_a_link = 2
-
 // Returns the earliest times that meet the links that have been added, and aren't before these. An
 // event gets none if nothing that it waits for has a time.
 pub fn Schedule.earliest(self, ready: [Whole?]) -> List<Whole?> {
@@ -36,8 +32,7 @@ pub fn Schedule.earliest(self, ready: [Whole?]) -> List<Whole?> {
     if entry is some(time) { starts.push(Hold { event, by: time.minus(@offsets[event]) }) }
   }
 
-  var effort = Effort {}
-  holds = @spread(starts, edit effort, only_later: false)
+  (holds, _) = @spread(starts, only_later: false)
   times =
     List.filled_by(ready.size, event => holds.get(event).map(hold => @offsets[event].plus(hold.by)))
   proof holds_give_earliest(self, values(ready), starts, holds, values(times))
@@ -45,13 +40,13 @@ pub fn Schedule.earliest(self, ready: [Whole?]) -> List<Whole?> {
 }
 
 // Passes these holds on along the links that have been added. With `only_later`, it drops any hold
-// that the event's offset already meets. It adds the work that it does to `effort`.
-fn Schedule.spread(self, starts: [Hold], edit effort: Effort, only_later: Bool) -> Holds {
+// that the event's offset already meets. It also returns the work that this took.
+fn Schedule.spread(self, starts: [Hold], only_later: Bool) -> (Holds, Effort) {
   proved require every start in starts { 0 <= start.event < @offsets.size and start.depth == 0 }
-  claim @are_traced(starts, result, only_later)
-  claim @are_complete(starts, result, [], only_later)
+  claim @are_traced(starts, result.0, only_later)
+  claim @are_complete(starts, result.0, [], only_later)
 
-  var holds = Holds(), waiting = Queue { only_later }
+  var holds = Holds(), waiting = Queue { only_later }, effort = Effort {}
   for at, start in starts {
     invariant every done in starts[..at] {
       is_covered(holds, waiting.items(), done.event, done.by.value(), only_later)
@@ -71,8 +66,8 @@ fn Schedule.spread(self, starts: [Hold], edit effort: Effort, only_later: Bool) 
 
     proof one_hold_for_each_event(holds, @offsets.size)
     spec before = waiting.items()
-    hold = waiting.take_longest() else return holds
-    effort.add(effort_of_a_hold)
+    hold = waiting.take_longest() else return (holds, effort)
+    effort.add(Effort.of(:take_hold))
     if holds.has(hold.event) {
       proof dropping_is_safe(self, starts, holds, before, hold, waiting.items(), only_later)
       continue
@@ -82,7 +77,7 @@ fn Schedule.spread(self, starts: [Hold], edit effort: Effort, only_later: Bool) 
     spec rest = waiting.items()
     holds[hold.event] = hold
     @pass_on(hold, holds, edit waiting)
-    effort.add(effort_of_a_link * @outgoing[hold.event].size)
+    effort.add(Effort.of(:pass_on_hold, @outgoing[hold.event].size))
     proof settling_is_safe(
       self,
       starts,

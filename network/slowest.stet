@@ -12,8 +12,6 @@ part of schedule
 // This is quicker than any real pace, so every loop that spans a round is too slow for it.
 const impossible_pace = Pace { delay: -1, span: 0 }
 
-const effort_of_rescaling = 8
-
 // Returns none if no loop spans a round.
 pub fn slowest_loop(event_count: Size, links: [NetworkLink]) -> Loop? {
   proved require are_valid(links, event_count) and has_no_deadlock(links)
@@ -35,18 +33,18 @@ pub fn slowest_loop(event_count: Size, links: [NetworkLink]) -> Loop? {
   }
 
   var slowest = first, schedule = Schedule(event_count, links, Pace.along(links, slowest.links))
-  var scout = PaceScout(event_count, links, first.links), effort = Effort {}
+  var scout = PaceScout(event_count, links, first.links)
   numbers = shuffled_numbers(event_count, links)
   for at, number in numbers {
     invariant schedule.links == links and schedule.is_set_by(slowest)
     invariant every done in numbers[..at] { schedule.is_added[done] }
 
-    if scout.advance(edit effort) is some(advice) {
+    if scout.catch_up(schedule.effort) is some(advice) {
       probe = Schedule(event_count, links, impossible_pace)
       return slowest_from(event_count, links, probe.add_in_order(advice, max_span) else slowest)
     }
 
-    schedule.add_slowing_down(number, edit slowest, edit effort)
+    schedule.add_slowing_down(number, edit slowest)
   }
 
   proof no_loop_is_too_slow(schedule)
@@ -79,7 +77,7 @@ fn slowest_from(event_count: Size, links: [NetworkLink], take slowest: Loop) -> 
   }
 }
 
-fn Schedule.add_slowing_down(edit self, number: Size, edit slowest: Loop, edit effort: Effort) {
+fn Schedule.add_slowing_down(edit self, number: Size, edit slowest: Loop) {
   proved require number < @links.size and has_no_deadlock(@links) and @is_set_by(slowest)
   claim @links == old @links and @is_set_by(slowest)
   claim @is_added == (old @is_added).with_item_at(number, true)
@@ -88,12 +86,11 @@ fn Schedule.add_slowing_down(edit self, number: Size, edit slowest: Loop, edit e
     invariant @links == old @links and @is_added == old @is_added and @is_set_by(slowest)
     decreases headroom(@pace)
 
-    slowest = @add(number, edit effort) else return
+    slowest = @add(number) else return
     pace = Pace.along(@links, slowest.links)
     proof slower_loop_spans_a_round(@links, @pace, slowest.links)
     proof headroom_shrinks(@pace, pace)
     @slow_to(pace)
-    effort.add(effort_of_rescaling * @offsets.size)
   }
 }
 
@@ -116,4 +113,5 @@ fn Schedule.slow_to(edit self, pace: Pace) {
 
   @offsets = offsets
   @pace = pace
+  @effort.add(Effort.of(:rescale_offset, offsets.size))
 }

@@ -61,9 +61,11 @@ pub fn PaceScout.catch_up(edit self, rival: Effort) -> List<Size>? {
   while @scout.effort.is_behind(rival) {
     decreases max(rival.units - @scout.effort.units, 0)
 
+    // A trial that a Scout gave up on counts as kept. At worst, the loop that's suggested is then
+    // not the slowest, and the schedule has more to do.
     advice = try @scout.catch_up(rival)
-    if advice.is_loop and advice.links.size <= max_loop_size {
-      @slowest = advice.links
+    if advice is :too_slow(numbers) and numbers.size <= max_loop_size {
+      @slowest = numbers
       @pace = Pace.along(@links, @slowest)
       @trial = next_trial(@first_pace, @pace, @kept) else @pace
     } else if @trial == @pace {

@@ -115,7 +115,10 @@ pub fn Schedule.add_all(edit self, longest_span: Int) -> Loop? {
     if @links[number].span > longest_span { continue }
     if scout.catch_up(@effort) is some(advice) {
       self = Schedule(@offsets.size, @links, @pace)
-      return @add_in_order(advice.links + numbers, longest_span)
+      return match advice {
+        :too_slow(first) | :offsets_set_by(first) => @add_in_order(first + numbers, longest_span)
+        :gave_up => @add_in_order(numbers, longest_span)
+      }
     }
 
     if @add(number) is some(too_slow) { return too_slow }

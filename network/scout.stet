@@ -7,9 +7,21 @@
 import ./effort { Effort }
 import ./loops { NetworkLink, Pace, are_valid }
 
-// The links of a loop that's too slow, or else all those that set an offset. Each comes after the
-// one that leads to it.
-pub data Advice { links: List<Size>, is_loop: Bool = false }
+// In each list, a link comes after the one that leads to it.
+pub type Advice =
+  // The links of a loop that can't keep the pace.
+  | too_slow(List<Size>)
+  // The pace can be kept, and these are all the links that set an offset. There may be none.
+  | offsets_set_by(List<Size>)
+  // An offset outgrew an i128, so it can't say either way.
+  | gave_up
+
+spec fn Advice.names_links_below(self, link_count: Int) -> Bool {
+  match self {
+    :too_slow(numbers) | :offsets_set_by(numbers) => every number in numbers { number < link_count }
+    :gave_up => true
+  }
+}
 
 pub type Scout {
   pub readonly link_count: Size,
@@ -71,14 +83,12 @@ pub fn Scout.new(
 // Goes on until it has done as much work as its rival, or has its advice.
 pub fn Scout.catch_up(edit self, rival: Effort) -> Advice? {
   claim @link_count == old @link_count and @effort.units >= old @effort.units
-  claim if result is some(advice) {
-    every number in advice.links { number < @link_count }
-  }
+  claim if result is some(advice) { advice.names_links_below(@link_count) }
 
   while @effort.is_behind(rival) {
     decreases max(rival.units - @effort.units, 0)
 
-    event = @queue.pop_front() else return Advice { links: @causes() }
+    event = @queue.pop_front() else return Advice.offsets_set_by(@causes())
     @effort.add(Effort.of(:move_event))
     @marks[event].is_queued = false
     if @marks[event].state == :moved and @pass_on(event) is some(advice) { return advice }
@@ -91,26 +101,20 @@ pub fn Scout.catch_up(edit self, rival: Effort) -> Advice? {
 fn Scout.pass_on(edit self, from: Size) -> Advice? {
   proved require from < @marks.size
   claim @link_count == old @link_count and @effort.units >= old @effort.units
-  claim if result is some(advice) {
-    every number in advice.links { number < @link_count }
-  }
+  claim if result is some(advice) { advice.names_links_below(@link_count) }
 
   @marks[from].state = :passed_on
   start = @marks[from].offset
   @effort.add(Effort.of(:look_at_link, @exits[from].size))
   for at in 0..@exits[from].size {
     exit = @exits[from][at]
-
-    // Beyond an i128, it has no links to suggest.
-    offset = start.checked_add(exit.gap) else return Advice { links: [] }
+    offset = start.checked_add(exit.gap) else return Advice.gave_up
     if offset <= @marks[exit.to].offset { continue }
 
     @effort.add(Effort.of(:move_event))
     if @marks[exit.to].state == :passed_on {
       _ = @make_stale(exit.to)
-      if @marks[from].state == :stale {
-        return Advice { links: @loop_closed_by(from, exit), is_loop: true }
-      }
+      if @marks[from].state == :stale { return Advice.too_slow(@loop_closed_by(from, exit)) }
     }
 
     if not @marks[exit.to].is_queued { @queue.push_back(exit.to) }

@@ -21,19 +21,19 @@ test "the advice is a loop that's too slow, or sets offsets that meet every link
   links = sketch.links()
   pace = Pace { delay, span }
   (advice, _) = advice_of(Scout(sketch.event_count, links, pace, longest_span))
-  numbers = advice.links
   too_slow = sketch.loops().filter(found => {
     found.delay * span > delay * found.span
       and found.named.links.all(number => links[number].span <= longest_span)
   })
 
-  expect advice.is_loop == not too_slow.is_empty()
-  if advice.is_loop {
+  if advice is :too_slow(numbers) {
     expect too_slow.any(found => found.named.links.sorted() == numbers.sorted())
     for at in 1..numbers.size { expect links[numbers[at]].from == links[numbers[at - 1]].to }
     return
   }
 
+  :offsets_set_by(numbers) = advice else panic("these offsets are far within an i128")
+  expect too_slow.is_empty()
   var offsets = List<i128>.filled(sketch.event_count, 0)
   for link in numbers.map(number => links[number]) {
     expect link.span <= longest_span and offsets[link.to] == 0
@@ -65,12 +65,12 @@ test "the effort is in proportion to events times links at most, in any numberin
 
   rng.shuffle(edit links)
   (advice, effort) = advice_of(Scout(41, links, Pace { delay: 0, span: 1 }, 0))
-  expect advice.links.size == 40
+  expect advice is :offsets_set_by(numbers)
+    and numbers.size == 40
     and effort <= 41 * links.size * (1 + Effort.of(:move_event, 2).units)
 }
 
-test "no links are suggested if an offset is beyond an i128" {
+test "a scout gives up if an offset is beyond an i128" {
   links = List.filled_by(5000, from => NetworkLink { from, to: from + 1, delay: most, span: 0 })
-  expect advice_of(Scout(5001, links, Pace { delay: 0, span: 1 << 52 }, 0)).0
-    == Advice { links: [] }
+  expect advice_of(Scout(5001, links, Pace { delay: 0, span: 1 << 52 }, 0)).0 == Advice.gave_up
 }

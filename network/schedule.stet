@@ -4,13 +4,11 @@
 // that spreads along the links that are already met. If it gets back to the link's `from`, it has
 // gone round a loop that can't keep the pace.
 //
-// The order of the links decides how long that takes. A shuffled order suits most networks, but not
-// those in which nearly every link moves many events. So a Scout gets as much time to look for the
-// best order, and if it finishes first, the schedule starts again in that one. A Scout has a far
-// better worst case, but some ordinary shapes reach it, such as a long chain whose events all lead
-// to one hub.
+// search.stet does that spreading. race.stet chooses the order in which links are added, and
+// slowest.stet adds them at an ever slower pace to find the cycle time.
 
 part search
+part race
 part slowest
 part proofs/schedule
 part proofs/search
@@ -90,65 +88,6 @@ fn outgoing_links(event_count: Size, links: [NetworkLink]) -> List<List<Size>> {
   for number, link in links { outgoing[link.from].push(number) }
 
   outgoing
-}
-
-// Adds each link that spans no more than this, or stops at a loop of them that's too slow.
-pub fn Schedule.add_all(edit self, longest_span: Int) -> Loop? {
-  proved require every is_added in @is_added { not is_added }
-  claim @links == old @links and @pace == old @pace and @offsets.size == old @offsets.size
-  claim if (old self).is_earliest() { @is_earliest() }
-  claim if result is some(found) {
-    @is_too_slow(found) and every number in found.links { @links[number].span <= longest_span }
-  } else {
-    every number, link in @links { @is_added[number] == (link.span <= longest_span) }
-  }
-
-  var scout = Scout(@offsets.size, @links, @pace, longest_span)
-  numbers = shuffled_numbers(@offsets.size, @links)
-  for at, number in numbers {
-    invariant every other, link in @links {
-      if @is_added[other] { link.span <= longest_span }
-    }
-
-    invariant every done in numbers[..at] { @is_added[done] or @links[done].span > longest_span }
-
-    if @links[number].span > longest_span { continue }
-    if scout.catch_up(@effort) is some(advice) {
-      self = Schedule(@offsets.size, @links, @pace)
-      return match advice {
-        :too_slow(first) | :offsets_set_by(first) => @add_in_order(first + numbers, longest_span)
-        :gave_up => @add_in_order(numbers, longest_span)
-      }
-    }
-
-    if @add(number) is some(too_slow) { return too_slow }
-  }
-
-  none
-}
-
-// Adds each of these links that spans no more than this, or stops at a loop that's too slow.
-fn Schedule.add_in_order(edit self, numbers: [Size], longest_span: Int) -> Loop? {
-  proved require every is_added in @is_added { not is_added }
-  proved require every number in numbers { number < @links.size }
-  claim @links == old @links and @pace == old @pace and @offsets.size == old @offsets.size
-  claim if (old self).is_earliest() { @is_earliest() }
-  claim every number, link in @links {
-    if @is_added[number] { link.span <= longest_span }
-  }
-
-  claim if result is some(found) {
-    @is_too_slow(found) and every number in found.links { @links[number].span <= longest_span }
-  } else {
-    every number in numbers { @is_added[number] or @links[number].span > longest_span }
-  }
-
-  for number in numbers {
-    if @is_added[number] or @links[number].span > longest_span { continue }
-    if @add(number) is some(too_slow) { return too_slow }
-  }
-
-  none
 }
 
 // Moves events as little as it takes to meet one more link. If that can't be done, it moves

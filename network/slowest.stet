@@ -40,8 +40,7 @@ pub fn slowest_loop(event_count: Size, links: [NetworkLink]) -> Loop? {
     invariant every done in numbers[..at] { schedule.is_added[done] }
 
     if scout.catch_up(schedule.effort) is some(advice) {
-      probe = Schedule(event_count, links, impossible_pace)
-      return slowest_from(event_count, links, probe.add_in_order(advice, max_span) else slowest)
+      return slowest_from(event_count, links, loop_among(event_count, links, advice) else slowest)
     }
 
     schedule.add_slowing_down(number, edit slowest)
@@ -49,6 +48,20 @@ pub fn slowest_loop(event_count: Size, links: [NetworkLink]) -> Loop? {
 
   proof no_loop_is_too_slow(schedule)
   slowest
+}
+
+// Returns a loop of these links that spans a round. A PaceScout's advice isn't proved to be one, so
+// a schedule has to find it again.
+fn loop_among(event_count: Size, links: [NetworkLink], numbers: [Size]) -> Loop? {
+  proved require are_valid(links, event_count) and every number in numbers { number < links.size }
+  claim if result is some(found) { can_set_pace(links, found) }
+
+  var probe = Schedule(event_count, links, impossible_pace)
+  for number in numbers {
+    if probe.add(number) is some(found) { return found }
+  }
+
+  none
 }
 
 // Moves from this loop to ever slower ones, until the whole network keeps the pace of one.

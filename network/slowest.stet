@@ -64,7 +64,8 @@ fn loop_among(event_count: Size, links: [NetworkLink], numbers: [Size]) -> Loop?
   none
 }
 
-// Moves from this loop to ever slower ones, until the whole network keeps the pace of one.
+// Moves from this loop to ever slower ones, until the whole network keeps the pace of one. Each
+// gets a new schedule, since a PaceScout's loop is nearly always the slowest already.
 fn slowest_from(event_count: Size, links: [NetworkLink], take slowest: Loop) -> Loop {
   proved require are_valid(links, event_count) and has_no_deadlock(links)
   proved require can_set_pace(links, slowest)
@@ -72,9 +73,7 @@ fn slowest_from(event_count: Size, links: [NetworkLink], take slowest: Loop) -> 
 
   var pace = Pace.along(links, slowest.links)
   loop {
-    invariant can_set_pace(links, slowest)
-    invariant pace.delay == delay_of(links, slowest.links)
-      and pace.span == span_of(links, slowest.links)
+    invariant sets_pace(links, slowest, pace)
     decreases headroom(pace)
 
     var schedule = Schedule(event_count, links, pace)
@@ -84,12 +83,11 @@ fn slowest_from(event_count: Size, links: [NetworkLink], take slowest: Loop) -> 
       return slowest
     }
 
-    pace = Pace.along(links, slowest.links)
-    proof slower_loop_spans_a_round(links, schedule.pace, slowest.links)
-    proof headroom_shrinks(schedule.pace, pace)
+    pace = schedule.slower_pace(slowest)
   }
 }
 
+// Adds a link, and slows the schedule down for each loop that the link closes too slowly.
 fn Schedule.add_slowing_down(edit self, number: Size, edit slowest: Loop) {
   proved require number < @links.size and has_no_deadlock(@links) and @is_set_by(slowest)
   claim @links == old @links and @is_set_by(slowest)
@@ -100,11 +98,21 @@ fn Schedule.add_slowing_down(edit self, number: Size, edit slowest: Loop) {
     decreases headroom(@pace)
 
     slowest = @add(number) else return
-    pace = Pace.along(@links, slowest.links)
-    proof slower_loop_spans_a_round(@links, @pace, slowest.links)
-    proof headroom_shrinks(@pace, pace)
-    @slow_to(pace)
+    @slow_to(@slower_pace(slowest))
   }
+}
+
+// Returns the pace of a loop that's too slow for this schedule. Each such step uses up headroom,
+// which is why a search can't go on taking them.
+fn Schedule.slower_pace(self, found: Loop) -> Pace {
+  proved require has_no_deadlock(@links) and @pace.span >= 1 and @is_too_slow(found)
+  claim sets_pace(@links, found, result) and @pace.delay * result.span < result.delay * @pace.span
+  claim headroom(result) < headroom(@pace)
+
+  pace = Pace.along(@links, found.links)
+  proof slower_loop_spans_a_round(@links, @pace, found.links)
+  proof headroom_shrinks(@pace, pace)
+  pace
 }
 
 // Keeps the offsets, rounded down to the new pace's unit. Each link's gap is a whole number of

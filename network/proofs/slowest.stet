@@ -8,11 +8,14 @@ spec fn can_set_pace(links: [NetworkLink], named: Loop) -> Bool {
     and span_of(links, named.links) >= 1
 }
 
+spec fn sets_pace(links: [NetworkLink], named: Loop, pace: Pace) -> Bool {
+  can_set_pace(links, named)
+    and pace.delay == delay_of(links, named.links)
+    and pace.span == span_of(links, named.links)
+}
+
 spec fn Schedule.is_set_by(self, slowest: Loop) -> Bool {
-  can_set_pace(@links, slowest)
-    and @pace.delay == delay_of(@links, slowest.links)
-    and @pace.span == span_of(@links, slowest.links)
-    and every offset in @offsets { offset.value() >= 0 }
+  sets_pace(@links, slowest, @pace) and every offset in @offsets { offset.value() >= 0 }
 }
 
 pub proof fn no_loop_is_too_slow(plan: Schedule) {

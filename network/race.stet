@@ -22,8 +22,10 @@ pub fn Schedule.add_all(edit self, longest_span: Int) -> Loop? {
   var scout = Scout(@offsets.size, @links, @pace, longest_span), is_racing = true
   var order = shuffled_numbers(@offsets.size, @links), next: Size = 0
   while next < order.size {
+    invariant every number in order { number < @links.size }
+    invariant every number in 0..@links.size { order.has(number) }
     invariant every number, link in @links {
-      order.has(number) and if @is_added[number] { link.span <= longest_span } else { true }
+      if @is_added[number] { link.span <= longest_span }
     }
 
     invariant every done in order[..next] { @is_added[done] or @links[done].span > longest_span }

@@ -150,7 +150,7 @@ fn hold_up(edit offsets: [Whole], holds: Holds) {
 }
 
 // The time that a link has to spare, multiplied by the pace's span. It's negative if it isn't met.
-pub fn Schedule.slack(self, number: Size) -> Whole {
+fn Schedule.slack(self, number: Size) -> Whole {
   proved require number < @links.size
   claim result.value() == @slack_at(number)
 
@@ -176,7 +176,7 @@ fn Schedule.path_closed_by(self, number: Size, holds: Holds, start: ProofOnly<Ho
   path
 }
 
-pub spec fn Schedule.slack_at(self, number: Int) -> Int {
+spec fn Schedule.slack_at(self, number: Int) -> Int {
   require 0 <= number < @links.size
 
   slack_of(@links[number], @offsets, @pace)

@@ -91,27 +91,12 @@ pub fn Network.timetable_in_steps(self, period: Int, step: Int) -> Timetable
       or (fails :overflow and any exact: Offsets { @is_too_large_in_steps(period, step, exact) })
   }
 
-  if step < 1 { fail :step_below_one(step) }
-  if period % step != 0 { fail :period_not_multiple(period, step) }
-
-  // Events are a whole number of steps apart, so a delay takes up all of any step that it begins.
-  links = @links.map(link => NetworkLink { ..link, delay: link.delay.ceil_div(step) })
-  var plan = Schedule(@event_count, links, Pace { delay: period / step, span: 1 })
+  check_step(period, step)
+  var plan = @schedule_in_steps(period, step)
   if plan.add_all(longest_span: max_span) is some(found) {
     // The step is only to blame if the period isn't too short without it.
-    _ = @timetable(period) catch :overflow {}
-
-    // A longer period gives more time to every link but those that stay within a round.
-    var one_round = Schedule(@event_count, links, plan.pace)
-    if one_round.add_all(longest_span: 0) is some(stuck) {
-      proof stuck_loop_rules_out_periods(self, period, step, one_round, stuck)
-      fail :no_period_fits(stuck)
-    }
-
-    proof one_round_fits_step(self, period, step, one_round)
-    proof long_period_fits_step(self, period, step, one_round)
-    proof slow_loop_rules_out_steps(self, period, step, plan, found)
-    fail :step_too_coarse(found)
+    @refuse_if_too_short(period)
+    fail @fault_of_step(period, step, plan, found)
   }
 
   spec exact = Offsets { times: plan.offsets.map(steps => steps.value() * step) }
@@ -122,12 +107,55 @@ pub fn Network.timetable_in_steps(self, period: Int, step: Int) -> Timetable
     as_int(steps).checked_mul(step) else fail NetworkProblem.overflow
   })
 
-  slacks = @links.map(link => {
-    apart = i128(offsets[link.to]) + i128(link.span) * period - offsets[link.from]
-    Int.of(apart - link.delay) else fail NetworkProblem.overflow
-  })
+  @with_slacks(period, offsets)
+}
 
-  Timetable { offsets, slacks }
+fn check_step(period: Int, step: Int) fails StepProblem {
+  if step < 1 { fail :step_below_one(step) }
+  if period % step != 0 { fail :period_not_multiple(period, step) }
+}
+
+// Returns a schedule that counts in steps, with no link added yet. Events are a whole number of
+// steps apart, so a delay takes up all of any step that it begins.
+fn Network.schedule_in_steps(self, period: Int, step: Int) -> Schedule {
+  proved require step >= 1 and period % step == 0
+  claim @is_counted_in_steps(period, step, result) and result.is_earliest()
+  claim every is_added in result.is_added { not is_added }
+
+  links = @links.map(link => NetworkLink { ..link, delay: link.delay.ceil_div(step) })
+  Schedule(@event_count, links, Pace { delay: period / step, span: 1 })
+}
+
+// This runs the same search as `timetable`, so it names the same loop.
+fn Network.refuse_if_too_short(self, period: Int) fails NetworkProblem { _ = @schedule_for(period) }
+
+// Given a loop that's too slow in steps, says whether a longer period could help.
+fn Network.fault_of_step(
+  self,
+  period: Int,
+  step: Int,
+  plan: Schedule,
+  take found: Loop,
+) -> StepProblem {
+  proved require @is_counted_in_steps(period, step, plan) and plan.is_too_slow(found)
+  claim (result is :no_period_fits(_)) == any path: List<Size> { @needs_another_step(path, step) }
+  claim match result {
+    :no_period_fits(named) => @rules_out_every_period(named, step)
+    :step_too_coarse(named) => @only_rules_out_period(named, period, step)
+    else => false
+  }
+
+  // A longer period gives more time to every link but those that stay within a round.
+  var one_round = Schedule(@event_count, plan.links, plan.pace)
+  if one_round.add_all(longest_span: 0) is some(stuck) {
+    proof stuck_loop_rules_out_periods(self, period, step, one_round, stuck)
+    return :no_period_fits(stuck)
+  }
+
+  proof one_round_fits_step(self, period, step, one_round)
+  proof long_period_fits_step(self, period, step, one_round)
+  proof slow_loop_rules_out_steps(self, period, step, plan, found)
+  :step_too_coarse(found)
 }
 
 // With a step, every event happens at a multiple of it in every round, and every link is met.

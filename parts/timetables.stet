@@ -26,6 +26,24 @@ pub fn Network.timetable(self, period: Int) -> Timetable fails NetworkProblem {
     fails :overflow and any exact: Offsets { @is_too_large(period, exact) }
   }
 
+  plan = @schedule_for(period)
+  spec exact = Offsets { times: plan.offsets.map(offset => offset.value()) }
+  proof plan_has_earliest_offsets(self, period, plan, exact)
+  offsets = plan.offsets.map(as_int)
+  prove offsets == exact.times
+  @with_slacks(period, offsets)
+}
+
+// Returns a schedule that meets every link at this period, or refuses the period as too short.
+fn Network.schedule_for(self, period: Int) -> Schedule fails NetworkProblem {
+  claim if succeeds { @is_planned(period, result) }
+  claim fails == any path: List<Size> { @needs_longer(path, period) }
+  claim if fails {
+    fails :period_too_short(named)
+      and is_loop_of(@links, named)
+      and @needs_longer(named.links, period)
+  }
+
   var plan = Schedule(@event_count, @links, Pace { delay: period, span: 1 })
   if plan.add_all(longest_span: max_span) is some(found) {
     proof one_round_rules_out_deadlock(self)
@@ -35,11 +53,30 @@ pub fn Network.timetable(self, period: Int) -> Timetable fails NetworkProblem {
   }
 
   proof schedule.no_loop_is_too_slow(plan)
-  spec exact = Offsets { times: plan.offsets.map(offset => offset.value()) }
-  proof plan_has_earliest_offsets(self, period, plan, exact)
-  offsets = plan.offsets.map(as_int)
-  prove offsets == exact.times
-  Timetable { offsets, slacks: List.filled_by(@links.size, number => as_int(plan.slack(number))) }
+  plan
+}
+
+// Completes a timetable. The slacks come from the network's own delays and not from a schedule,
+// whose delays may have been rounded up to whole steps.
+fn Network.with_slacks(self, period: Int, take offsets: List<Int>) -> Timetable
+    fails NetworkProblem {
+  proved require offsets.size == @event_count
+  claim succeeds == every link in @links { fits(spare(link, period, old offsets)) }
+  claim if fails { fails :overflow }
+  claim if succeeds {
+    result.offsets == old offsets
+      and result.slacks.size == @links.size
+      and every number, link in @links {
+        result.slacks[number] == spare(link, period, result.offsets)
+      }
+  }
+
+  slacks = @links.map(link => {
+    apart = i128(offsets[link.to]) + i128(link.span) * period - offsets[link.from]
+    Int.of(apart - link.delay) else fail NetworkProblem.overflow
+  })
+
+  Timetable { offsets, slacks }
 }
 
 // A timetable meets every link in every round.

@@ -14,15 +14,19 @@ proof fn one_round_rules_out_deadlock(network: Network) {
   }
 }
 
+spec fn Network.is_planned(self, period: Int, plan: Schedule) -> Bool {
+  plan.links == @links
+    and plan.offsets.size == @event_count
+    and plan.pace.delay == period
+    and plan.pace.span == 1
+    and plan.is_earliest()
+    and every is_added in plan.is_added { is_added }
+}
+
 proof fn plan_has_earliest_offsets(network: Network, period: Int, plan: Schedule, exact: Offsets) {
-  require plan.links == network.links, plan.offsets.size == network.event_count
-  require plan.pace.delay == period, plan.pace.span == 1
-  require plan.is_earliest(), every is_added in plan.is_added { is_added }
+  require network.is_planned(period, plan)
   require exact.times == plan.offsets.map(offset => offset.value())
   claim network.are_earliest_offsets(period, exact.times)
-  claim network.is_too_large(period, exact)
-    == ((any offset in plan.offsets { not fits(offset.value()) })
-      or any number in 0..plan.links.size { not fits(plan.slack_at(number)) })
 
   prove every other: Offsets {
     if network.are_offsets(period, other.times) {

@@ -13,6 +13,22 @@ spec fn Network.is_counted_in_steps(self, period: Int, step: Int, plan: Schedule
     }
 }
 
+// What `timetable_in_steps` claims when it says that no period fits.
+spec fn Network.rules_out_every_period(self, named: Loop, step: Int) -> Bool {
+  is_loop_of(@links, named)
+    and @needs_another_step(named.links, step)
+    and every other: Repeating { not @is_met_in_steps(step, other) }
+}
+
+// What it claims when it says that the step is too coarse.
+spec fn Network.only_rules_out_period(self, named: Loop, period: Int, step: Int) -> Bool {
+  is_loop_of(@links, named)
+    and span_of(@links, named.links) >= 1
+    and steps_of(@links, named.links, step) * step > period * span_of(@links, named.links)
+    and (every other: Offsets { not @are_offsets_in_steps(period, step, other.times) })
+    and any longer: Repeating { longer.period > period and @is_met_in_steps(step, longer) }
+}
+
 // Between events that are whole steps apart, a delay is met exactly when its rounded steps are.
 proof fn whole_steps_decide(link: NetworkLink, step: Int, pace: Int, from: Int, to: Int) {
   require step >= 1

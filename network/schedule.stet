@@ -21,8 +21,8 @@ import ./scout { Scout }
 import ./shuffle { shuffled_numbers }
 import ./whole { Whole, values, zero }
 import ./loops {
-  Loop, NetworkLink, Pace, are_valid, delay_of, has_no_deadlock, is_closed, is_loop_of, is_path,
-  is_slowest, is_valid, max_loop_size, max_span, repeats_no_event, span_of,
+  Loop, NetworkLink, Pace, are_valid, delay_of, has_no_deadlock, is_closed, is_loop_of, is_slowest,
+  is_valid, max_loop_size, max_span, repeats_no_event, span_of,
 }
 
 pub type Schedule {

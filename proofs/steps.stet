@@ -100,7 +100,12 @@ proof fn slow_loop_rules_out_steps(
     if network.are_offsets_in_steps(period, step, other.times) { false }
   } by {
     steps_meet_plan(network, period, step, plan, other.times)
-    offsets_bound_path(plan.links, plan.pace, other.times.map(time => time / step), found.links)
+    loops.offsets_bound_path(
+      plan.links,
+      plan.pace,
+      other.times.map(time => time / step),
+      found.links,
+    )
   }
 
   totals_are_in_steps(network, period, step, plan, found.links)
@@ -132,29 +137,18 @@ proof fn stuck_loop_rules_out_periods(
   claim every other: Repeating {
     if network.is_met_in_steps(step, other) { false }
   } by {
-    steps_bound_path(network, other.period, step, other.offsets, stuck.links)
+    // Within one round, the period makes no difference to how far apart the offsets have to be.
+    spec counts = other.offsets.map(offset => offset / step)
+    prove every number in stuck.links { plan.pace.is_met(plan.links[number], counts) } by {
+      spec link = network.links[number]
+      whole_steps_decide(link, step, 0, counts[link.from], counts[link.to])
+    }
+
+    loops.offsets_bound_path(plan.links, plan.pace, counts, stuck.links)
   }
 
   totals_are_in_steps(network, period, step, plan, stuck.links)
   loops.span_is_a_total(plan.links, network.event_count, stuck.links)
-}
-
-// Along a path within one round, the period makes no difference to how far apart the offsets are.
-proof fn steps_bound_path(network: Network, period: Int, step: Int, offsets: [Int], path: [Size]) {
-  require network.are_offsets_in_steps(period, step, offsets)
-  require loops.is_path(network.links, path), path.size >= 1
-  require every number in path { network.links[number].span == 0 }
-
-  spec link = network.links[path[path.size - 1]]
-
-  claim offsets[network.links[path[0]].from] / step + steps_of(network.links, path, step)
-    <= offsets[link.to] / step
-
-  decreases path.size
-
-  if path.size > 1 {
-    steps_bound_path(network, period, step, offsets, path[..path.size - 1])
-  }
 }
 
 proof fn one_round_fits_step(network: Network, period: Int, step: Int, plan: Schedule) {
@@ -200,19 +194,6 @@ proof fn offsets_rule_out_too_short(network: Network, period: Int, offsets: [Int
   claim every path: List<Size> {
     if network.needs_longer(path, period) { false }
   } by {
-    offsets_bound_path(network.links, Pace { delay: period, span: 1 }, offsets, path)
-  }
-}
-
-// Around a loop the offsets cancel, so a loop that's too slow for the pace rules out any offsets.
-proof fn offsets_bound_path(links: [NetworkLink], pace: Pace, offsets: [Int], path: [Size]) {
-  require are_valid(links, offsets.size), loops.is_path(links, path), path.size >= 1
-  require every link in links { offsets[link.from] + pace.gap_of(link) <= offsets[link.to] }
-  claim offsets[links[path[0]].from] + pace.excess(links, path)
-    <= offsets[links[path[path.size - 1]].to]
-  decreases path.size
-
-  if path.size > 1 {
-    offsets_bound_path(links, pace, offsets, path[..path.size - 1])
+    loops.offsets_bound_path(network.links, Pace { delay: period, span: 1 }, offsets, path)
   }
 }

@@ -1,4 +1,5 @@
-// A loop is the same wherever it begins, and a path's totals add up link by link.
+// A loop is the same wherever it begins, a path's totals add up link by link, and offsets that meet
+// a loop's links rule out its being too slow.
 
 part of loops
 
@@ -25,4 +26,21 @@ pub proof fn span_is_a_total(links: [NetworkLink], event_count: Int, path: [Size
   require are_valid(links, event_count), is_path(links, path)
   claim span_of(links, path) >= 0
   claim (span_of(links, path) == 0) == every number in path { links[number].span == 0 }
+}
+
+pub spec fn Pace.is_met(self, link: NetworkLink, offsets: [Int]) -> Bool {
+  is_valid(link, offsets.size) and offsets[link.from] + @gap_of(link) <= offsets[link.to]
+}
+
+// Around a loop the offsets cancel, which leaves its excess no greater than 0.
+pub proof fn offsets_bound_path(links: [NetworkLink], pace: Pace, offsets: [Int], path: [Size]) {
+  require is_path(links, path), path.size >= 1
+  require every number in path { pace.is_met(links[number], offsets) }
+  claim offsets[links[path[0]].from] + pace.excess(links, path)
+    <= offsets[links[path[path.size - 1]].to]
+  decreases path.size
+
+  if path.size > 1 {
+    offsets_bound_path(links, pace, offsets, path[..path.size - 1])
+  }
 }

@@ -63,12 +63,9 @@ proof fn hold_is_excess(plan: Schedule, start: Hold, holds: Holds, path: [Size],
   }
 }
 
-// Around a loop the offsets cancel, which leaves its excess no greater than 0.
 pub proof fn added_links_keep_pace(plan: Schedule, path: [Size]) {
-  require is_path(plan.links, path), path.size >= 1, every number in path { plan.is_added[number] }
-  claim plan.offsets[plan.links[path[0]].from].value() + plan.pace.excess(plan.links, path)
-    <= plan.offsets[plan.links[path[path.size - 1]].to].value()
-  decreases path.size
+  require is_closed(plan.links, path), every number in path { plan.is_added[number] }
+  claim plan.pace.excess(plan.links, path) <= 0
 
-  if path.size > 1 { added_links_keep_pace(plan, path[..path.size - 1]) }
+  loops.offsets_bound_path(plan.links, plan.pace, plan.offsets.map(offset => offset.value()), path)
 }

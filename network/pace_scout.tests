@@ -13,12 +13,8 @@ fn advice_of(take search: PaceScout) -> (List<Size>, Int) {
 
 test "the advice is a slowest loop, whichever loop it starts from" (drawn: Sketch) {
   sketch = drawn.without_deadlocks()
-  spanning = sketch.loops().filter(found => found.span >= 1)
-  slowest = spanning.filter(found => {
-    spanning.all(other => other.delay * found.span <= found.delay * other.span)
-  })
-
-  for first in spanning {
+  slowest = sketch.slowest_loops()
+  for first in sketch.loops().filter(found => found.span >= 1) {
     (numbers, _) = advice_of(PaceScout(sketch.event_count, sketch.links(), first.named.links))
     expect slowest.any(found => found.named.links.sorted() == numbers.sorted())
   }

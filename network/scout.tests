@@ -21,9 +21,8 @@ test "the advice is a loop that's too slow, or sets offsets that meet every link
   links = sketch.links()
   pace = Pace { delay, span }
   (advice, _) = advice_of(Scout(sketch.event_count, links, pace, longest_span))
-  too_slow = sketch.loops().filter(found => {
-    found.delay * span > delay * found.span
-      and found.named.links.all(number => links[number].span <= longest_span)
+  too_slow = sketch.loops_slower_than(delay, span).filter(found => {
+    found.named.links.all(number => links[number].span <= longest_span)
   })
 
   if advice is :too_slow(numbers) {

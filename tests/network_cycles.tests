@@ -51,17 +51,14 @@ test "loops that barely differ are told apart" {
 
 test "the loop is one of the slowest that a search of every loop finds" (drawn: Sketch) {
   sketch = drawn.without_deadlocks()
-  loops = sketch.loops().filter(found => found.span >= 1)
-  slowest =
-    loops.filter(found => loops.all(other => other.delay * found.span <= found.delay * other.span))
-
+  slowest = sketch.slowest_loops()
   answer = sketch.network().critical_cycle() catch :overflow {
     expect Int.of(slowest[0].delay.floor_div(slowest[0].span)) is none
       or slowest[0].delay > i128(most) * slowest[0].span
     return
   }
 
-  expect (answer is none) == loops.is_empty()
+  expect (answer is none) == sketch.loops().all(found => found.span == 0)
   cycle = answer else return
   expect slowest.any(
     found => found.named.links == cycle.links and found.named.events == cycle.events

@@ -1,4 +1,5 @@
-// A slow, plain model of a network, written from the ticket's words.
+// A slow, plain model of a network, written from the rules that README.md gives. It shares no code
+// with the package's searches, so that one slip can't change both.
 
 import maxplus { Loop, Network, NetworkLink }
 import ./helpers { Side, Small, least, most }
@@ -73,6 +74,19 @@ fn add_loops(links: [NetworkLink], path: Totals, edit found: List<Totals>) {
   }
 }
 
+// Returns the loops that take longer than `delay` for every `span` rounds.
+pub fn Sketch.loops_slower_than(self, delay: i128, span: Int = 1) -> List<Totals> {
+  @loops().filter(found => found.delay * span > delay * found.span)
+}
+
+// Returns the loops that span a round, and tie for the most delay in each.
+pub fn Sketch.slowest_loops(self) -> List<Totals> {
+  spanning = @loops().filter(found => found.span >= 1)
+  spanning.filter(
+    found => spanning.all(other => other.delay * found.span <= found.delay * other.span)
+  )
+}
+
 // Holds events back until every link is met. The period mustn't be too short.
 pub fn Sketch.offsets(self, period: Int) -> List<i128> {
   var offsets = List<i128>.filled(@event_count, 0)
@@ -101,6 +115,11 @@ pub fn Sketch.offsets_in_steps(self, period: Int, step: Int) -> List<i128>? {
   }
 
   none
+}
+
+pub fn Sketch.slacks(self, period: Int, offsets: [i128]) -> List<i128> {
+  @links()
+    .map(link => offsets[link.to] + i128(link.span) * period - offsets[link.from] - link.delay)
 }
 
 // Generated times for up to 5 rounds. An entry only counts if its flag is set, so most are absent.

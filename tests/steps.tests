@@ -195,7 +195,7 @@ test "a timetable in steps is the plain model's" (
   period = sketch.number(length) / step * step
   network = sketch.network()
 
-  too_slow = sketch.loops().filter(found => found.delay > i128(period) * found.span)
+  too_slow = sketch.loops_slower_than(period)
   if not too_slow.is_empty() {
     expect network.timetable_in_steps(period, step) fails :period_too_short(named)
       and too_slow.any(found => found.named == named)
@@ -217,9 +217,7 @@ test "a timetable in steps is the plain model's" (
     return
   }
 
-  slacks = sketch.links().map(link => {
-    offsets[link.to] + i128(link.span) * period - offsets[link.from] - link.delay
-  })
+  slacks = sketch.slacks(period, offsets)
 
   if (offsets + slacks).any(number => number > most) {
     expect network.timetable_in_steps(period, step) fails :overflow

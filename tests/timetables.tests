@@ -46,11 +46,9 @@ test "every period is too short if the cycle time is too large" {
 test "a timetable is the one that the plain model finds" (drawn: Sketch, length: Small) {
   sketch = drawn.without_deadlocks()
   period = sketch.number(length)
-  too_slow = sketch.loops().filter(found => found.delay > i128(period) * found.span)
+  too_slow = sketch.loops_slower_than(period)
   offsets = sketch.offsets(period)
-  slacks = sketch.links().map(link => {
-    offsets[link.to] + i128(link.span) * period - offsets[link.from] - link.delay
-  })
+  slacks = sketch.slacks(period, offsets)
 
   timetable = sketch.network().timetable(period) catch problem {
     if problem is :period_too_short(named) {

@@ -39,7 +39,7 @@ test "only a square matrix has a cycle time" {
 
 test "the loop is one of the slowest that a search of every loop finds" (cells: Cells, side: Side) {
   matrix = matrix_of(cells, side, side)
-  var loops = List<Loop>()
+  var loops = List<ModelLoop>()
   for first in 0..side { add_loops(matrix, [first], 0, edit loops) }
 
   cycle = matrix.critical_cycle() else {
@@ -74,14 +74,15 @@ fn last_finish(matrix: Matrix, rounds: Size) -> Int? {
   finishes.filter_map(finish => finish).max()
 }
 
-data Loop { events: List<Size>, total: Int }
+// A loop that the plain search below finds, with its total delay.
+data ModelLoop { events: List<Size>, total: Int }
 
 // Adds every loop that begins with this path, repeats no event and has none below its first.
-fn add_loops(matrix: Matrix, path: List<Size>, total: Int, edit loops: List<Loop>) {
+fn add_loops(matrix: Matrix, path: List<Size>, total: Int, edit loops: List<ModelLoop>) {
   for next in path[0]..matrix.row_count {
     delay = matrix.get(next, path[path.size - 1]) else continue
     if next == path[0] {
-      loops.push(Loop { events: path, total: total + delay })
+      loops.push(ModelLoop { events: path, total: total + delay })
     } else if not path.has(next) {
       add_loops(matrix, path + [next], total + delay, edit loops)
     }
@@ -89,6 +90,6 @@ fn add_loops(matrix: Matrix, path: List<Size>, total: Int, edit loops: List<Loop
 }
 
 // This is positive if the loop's average is above the cycle's time.
-fn excess(found: Loop, cycle: Cycle) -> i128 {
+fn excess(found: ModelLoop, cycle: Cycle) -> i128 {
   i128(found.total) * cycle.time.denominator - cycle.time.numerator * found.events.size
 }

@@ -30,18 +30,18 @@ pub fn network_of(event_count: Size, links: [(Int, Int, Int, Int)]) -> Network {
 }
 
 // Event 0 cuts, 1 welds and 2 paints. Cutting waits for a pallet to come back from painting.
-pub fn line_with(pallets: Int) -> Network {
+pub fn line_with(pallets: Int, cut: Int = 4, weld: Int = 6, paint: Int = 5) -> Network {
   network_of(3, [
-    (0, 1, 4, 0),
-    (1, 2, 6, 0),
-    (2, 0, 5, pallets),
-    (0, 0, 4, 1),
-    (1, 1, 6, 1),
-    (2, 2, 5, 1),
+    (0, 1, cut, 0),
+    (1, 2, weld, 0),
+    (2, 0, paint, pallets),
+    (0, 0, cut, 1),
+    (1, 1, weld, 1),
+    (2, 2, paint, 1),
   ])
 }
 
-// A train arrives at event 0 and leaves at event 1, from 3 to `longest` minutes later.
-pub fn stop_of_at_most(longest: Int) -> Network {
-  network_of(3, [(0, 1, 3, 0), (1, 0, -longest, 0)])
+// A train arrives at event 0 and leaves at event 1, from `shortest` to `longest` later.
+pub fn stop_between(shortest: Int, longest: Int) -> Network {
+  network_of(3, [(0, 1, shortest, 0), (1, 0, -longest, 0)])
 }

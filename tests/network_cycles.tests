@@ -1,5 +1,5 @@
 import maxplus { Link, Matrix, Network, NetworkLink }
-import ./helpers { least, line_with, most, network_of, stop_of_at_most }
+import ./helpers { least, line_with, most, network_of, stop_between }
 import ./network_model { Sketch }
 
 fn cycle_of(network: Network) -> Text {
@@ -13,7 +13,7 @@ test "the pallets set the line's pace, until there are enough of them" {
 }
 
 test "there's no cycle time unless a loop spans a round" {
-  expect cycle_of(stop_of_at_most(each(5, 3))) == "none"
+  expect cycle_of(stop_between(3, each(5, 3))) == "none"
   expect cycle_of(network_of(each(0..3), [])) == "none"
   expect cycle_of(network_of(2, [(0, 1, 4, 1)])) == "none"
 }

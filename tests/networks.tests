@@ -1,5 +1,5 @@
 import maxplus { Loop, NetworkProblem }
-import ./helpers { least, line_with, most, network_of, stop_of_at_most }
+import ./helpers { least, line_with, most, network_of, stop_between }
 import ./network_model { Sketch }
 
 test "a span is from 0 to a million rounds" {
@@ -30,8 +30,8 @@ test "a line with no pallets is a deadlock" {
 }
 
 test "a loop within a round is allowed if its delays total 0 or less" {
-  expect stop_of_at_most(each(5, 3)) succeeds
-  expect stop_of_at_most(2) fails :deadlock(Loop { links: [0, 1], events: [0, 1] })
+  expect stop_between(3, each(5, 3)) succeeds
+  expect stop_between(3, 2) fails :deadlock(Loop { links: [0, 1], events: [0, 1] })
   expect network_of(1, [(0, 0, 0, 0)]) succeeds
   expect network_of(1, [(0, 0, 0, 0), (0, 0, 1, 0)]) fails :deadlock(Loop {
     links: [1],

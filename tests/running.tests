@@ -1,4 +1,4 @@
-import ./helpers { least, line_with, most, network_of, stop_of_at_most }
+import ./helpers { least, line_with, most, network_of, stop_between }
 import ./network_model { Sketch, Table, is_too_large, widened }
 
 test "the line runs as early as its links and releases allow" {
@@ -18,7 +18,7 @@ test "an empty table gives an empty one" {
 }
 
 test "a train that leaves late can't arrive too early, and an event with no links has no time" {
-  expect stop_of_at_most(5).run([[none, 20, none]]) == [[15, 20, none]]
+  expect stop_between(3, 5).run([[none, 20, none]]) == [[15, 20, none]]
 }
 
 test "a link from before round 0 holds nothing up" {

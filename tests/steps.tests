@@ -1,25 +1,13 @@
 import maxplus { Loop, Network, NetworkProblem, StepProblem, Timetable }
-import ./helpers { Small, least, most, network_of }
+import ./helpers { Small, least, line_with, most, network_of, stop_between }
 import ./network_model { Sketch, Span }
 
 // Its delays are in seconds, and its cycle time is 435.
-fn line() -> Network {
-  network_of(3, [
-    (0, 1, 230, 0),
-    (1, 2, 350, 0),
-    (2, 0, 290, 2),
-    (0, 0, 230, 1),
-    (1, 1, 350, 1),
-    (2, 2, 290, 1),
-  ])
-}
+fn line() -> Network { line_with(2, cut: 230, weld: 350, paint: 290) }
 
 const whole_line = Loop { links: [0, 1, 2], events: [0, 1, 2] }
 const whole_stop = Loop { links: [0, 1], events: [0, 1] }
 const whole_shuttle = Loop { links: [2, 3], events: [2, 3] }
-
-// A train stands for at least 150 seconds.
-fn stop(longest: Int) -> Network { network_of(3, [(0, 1, 150, 0), (1, 0, -longest, 0)]) }
 
 // No period fits the first loop into whole minutes, and the second needs 180 seconds for that.
 fn stop_and_shuttle() -> Network {
@@ -54,9 +42,9 @@ test "a step below 1 is refused before anything else" {
 }
 
 test "a negative delay still sets a limit" {
-  expect stop(300).timetable_in_steps(each(600, 0, -60), 60)
+  expect stop_between(150, 300).timetable_in_steps(each(600, 0, -60), 60)
     == Timetable { offsets: [0, 180, 0], slacks: [30, 120] }
-  expect stop(180).timetable_in_steps(600, 60).slacks == [30, 0]
+  expect stop_between(150, 180).timetable_in_steps(600, 60).slacks == [30, 0]
 }
 
 test "a period that only the step rules out isn't called too short" {
@@ -68,7 +56,7 @@ test "a period that only the step rules out isn't called too short" {
 }
 
 test "a stop with no whole minute between its limits is refused at any period" {
-  expect stop(each(150, 170, 179))
+  expect stop_between(150, each(150, 170, 179))
     .timetable_in_steps(each(0, 600, 6_000_000), 60) fails :no_period_fits(whole_stop)
 }
 

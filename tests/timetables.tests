@@ -1,5 +1,5 @@
 import maxplus { Loop, Timetable }
-import ./helpers { Small, least, line_with, most, network_of, stop_of_at_most }
+import ./helpers { Small, least, line_with, most, network_of, stop_between }
 import ./network_model { Sketch }
 
 test "the line's timetable has the earliest offsets, and each link's slack" {
@@ -15,7 +15,7 @@ test "a period that's too short is refused, with a loop that needs longer" {
 }
 
 test "any period will do if no loop spans a round" {
-  expect stop_of_at_most(5).timetable(each(1, 0, least, most))
+  expect stop_between(3, 5).timetable(each(1, 0, least, most))
     == Timetable { offsets: [0, 3, 0], slacks: [0, 2] }
   expect network_of(2, [(0, 1, 1, 2)]).timetable(-3) == Timetable { offsets: [0, 7], slacks: [0] }
   expect network_of(0, []).timetable(1) == Timetable { offsets: [], slacks: [] }

@@ -1,5 +1,5 @@
 import maxplus { Deadline, Network }
-import ./helpers { least, line_with, most, network_of, stop_of_at_most }
+import ./helpers { least, line_with, most, network_of, stop_between }
 import ./network_model { Sketch, Table, is_too_large, widened }
 
 // Works back, with none for any time both in the deadlines and in the answer.
@@ -20,7 +20,7 @@ test "the line's latest times leave time for each deadline" {
 }
 
 test "a train that has to arrive by some time has to leave soon after" {
-  expect stop_of_at_most(5).latest_times([[:by(10), :any_time, :any_time]])
+  expect stop_between(3, 5).latest_times([[:by(10), :any_time, :any_time]])
     == [[:by(10), :by(15), :any_time]]
 }
 

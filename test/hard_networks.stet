@@ -3,44 +3,9 @@
 import maxplus { Deadline, Network, NetworkCycle, NetworkLink, NetworkProblem, StepProblem }
 import random
 import ./checks { check, timed }
+import ./numbering { Numbering, fully_renumbered, renumbered }
 
-// Returns the event at each place, as the first review numbered them. A shuffle that's seeded only
-// by the events that the links come from would give the last place the first turn.
-fn against_the_shuffle(event_count: Size, links: [NetworkLink]) -> List<Int> {
-  var rng = random.new(0)
-  for link in links { rng = random.new(i128(rng.next()) + link.from) }
-
-  turns = List<Int>.filled_by(event_count, _ => rng.below(Int.max_value()))
-  List<Int>.filled_by(event_count, event => event).sorted_by(event => -turns[event])
-}
-
-type Numbering = in_order | reversed | at_random | hostile
-
-fn Numbering.events(
-  self,
-  event_count: Size,
-  links: [NetworkLink],
-  edit rng: random.Rng,
-) -> List<Int> {
-  var event_at = List<Int>.filled_by(event_count, place => place)
-  match self {
-    :in_order => {}
-    :reversed => event_at.reverse()
-    :at_random => rng.shuffle(edit event_at)
-    :hostile => event_at = against_the_shuffle(event_count, links)
-  }
-
-  event_at
-}
-
-// Turns links between places into links between the events at those places.
-fn renumbered(links: [NetworkLink], event_at: [Int]) -> List<NetworkLink> {
-  links
-    .map(link => NetworkLink { ..link, from: event_at[link.from], to: event_at[link.to] })
-    .sorted_by(link => link.from)
-}
-
-fn check_renumbered_ring() {
+fn check_renumbered_ring(edit rng: random.Rng) {
   var links = List<NetworkLink>()
   for from in 0..5000 {
     for skip in [1, 5, 11, 23] {
@@ -55,8 +20,8 @@ fn check_renumbered_ring() {
   }
 
   name = "renumbered ring"
-  event_at = against_the_shuffle(5000, links)
-  ring = timed(name, () => Network.from_links(5000, renumbered(links, event_at)))
+  event_at = Numbering.against_old_shuffle.events(5000, links, edit rng)
+  ring = timed(name, () => Network.from_links(5000, fully_renumbered(links, event_at)))
   cycle = timed("{name}'s cycle", () => ring.critical_cycle()) else panic("a ring has loops")
   check("{name}'s cycle", "{cycle.time}" == "5000000")
 
@@ -114,7 +79,7 @@ fn check_drawn_band(numbering: Numbering, edit rng: random.Rng) {
   lap = 5000 * hop
   var links = drawn_band(5000, hop, edit rng)
   event_at = numbering.events(5000, links, edit rng)
-  band = timed(name, () => Network.from_links(5000, renumbered(links, event_at)))
+  band = timed(name, () => Network.from_links(5000, fully_renumbered(links, event_at)))
 
   cycle = timed(name, () => band.critical_cycle()) else panic("a band has loops")
   check(name, "{cycle.time}" == "{lap}")
@@ -134,14 +99,14 @@ fn check_drawn_band(numbering: Numbering, edit rng: random.Rng) {
 
   // Now the last hop can't be stretched to an even length.
   links[19_999] = NetworkLink { from: 4999, to: 4998, delay: -hop, span: 0 }
-  stuck = timed(name, () => Network.from_links(5000, renumbered(links, event_at)))
+  stuck = timed(name, () => Network.from_links(5000, fully_renumbered(links, event_at)))
   check(name, timed(name, () => outcome_in_twos(stuck, lap)) == "no period")
 
   // Now the hops together take just longer than they may.
   links[19_999] = NetworkLink { from: 4999, to: 0, delay: 1 - 4999 * hop, span: 0 }
   _ = timed(
     name,
-    () => Network.from_links(5000, renumbered(links, event_at)),
+    () => Network.from_links(5000, fully_renumbered(links, event_at)),
   ) catch :deadlock(named) {
     check(name, named.links.size == 5000)
     return
@@ -190,7 +155,7 @@ fn timed_cycle(name: Str, event_count: Size, links: [NetworkLink]) -> NetworkCyc
   timed(name, () => ring.critical_cycle(), limit) else panic("a ring has loops")
 }
 
-fn check_skipping_rings() {
+fn check_skipping_rings(edit rng: random.Rng) {
   large = timed_cycle("large ring", 25_000, skipping_ring(25_000, 1_000_000))
   check("large ring", "{large.time}" == "4994509583/5000" and large.links.size == 25_000)
 
@@ -198,13 +163,8 @@ fn check_skipping_rings() {
   check("random skips", "{reviewed.time}" == "6243131459/6250")
 
   links = skipping_ring(5000, 0)
-  for (first, stride) in [(0, 1), (4999, -1), (0, 1237)] {
-    cycle = timed_cycle("small ring", 5000, links.map(link => NetworkLink {
-      ..link,
-      from: (first + stride * link.from) % 5000,
-      to: (first + stride * link.to) % 5000,
-    }))
-
+  for order in [Numbering.in_order, :reversed, :in_strides] {
+    cycle = timed_cycle("small ring", 5000, renumbered(links, order.events(5000, links, edit rng)))
     check("small ring", "{cycle.time}" == "-5490387/5000" and cycle.links.size == 5000)
   }
 
@@ -228,7 +188,7 @@ fn check_drawn_ring(event_count: Size, numbering: Numbering, edit rng: random.Rn
   }
 
   name = "ring of {event_count} numbered {numbering}"
-  links = renumbered(links, numbering.events(event_count, links, edit rng))
+  links = fully_renumbered(links, numbering.events(event_count, links, edit rng))
   cycle = timed_cycle(name, event_count, links)
   total_delay = cycle.links.sum(number => i128(links[number].delay))
   total_span = cycle.links.sum(number => links[number].span)
@@ -256,14 +216,14 @@ fn check_chain_with_hub(numbering: Numbering, edit rng: random.Rng) {
 
   name = "chain with a hub numbered {numbering}"
   event_at = numbering.events(last, links, edit rng) + [last, hub, end]
-  chain = timed(name, () => Network.from_links(5000, renumbered(links, event_at)))
+  chain = timed(name, () => Network.from_links(5000, fully_renumbered(links, event_at)))
   cycle = timed(name, () => chain.critical_cycle()) else panic("the chain is closed")
   check(name, "{cycle.time}" == "{(last << 50) - (1 << 62) - 2}")
 }
 
 fn main() {
   var rng = random.new(1)
-  for numbering in Numbering.all {
+  for numbering in [Numbering.in_order, :reversed, :at_random, :against_old_shuffle] {
     for event_count in [5000, 5000, 5000, 15_000] {
       check_drawn_ring(event_count, numbering, edit rng)
     }
@@ -273,6 +233,6 @@ fn main() {
   }
 
   check_large_band(edit rng)
-  check_skipping_rings()
-  check_renumbered_ring()
+  check_skipping_rings(edit rng)
+  check_renumbered_ring(edit rng)
 }

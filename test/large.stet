@@ -2,6 +2,7 @@
 
 import maxplus { Deadline, Link, Matrix }
 import random
+import ./checks { check }
 
 // Returns a ring whose links take 100, apart from one that takes 101, with quicker shortcuts. Only
 // the whole ring has an average above 100.
@@ -24,10 +25,6 @@ fn ring_with_shortcuts(event_count: Size, shortcut_count: Size) -> Matrix {
   }
 
   Matrix.from_links(event_count, links)
-}
-
-fn check(name: Str, is_right: Bool) {
-  if not is_right { panic("wrong answer: {name}") }
 }
 
 fn main() {

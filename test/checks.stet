@@ -16,6 +16,12 @@ pub fn timed<T, E>(name: Str, call: fn() -> T fails E, limit: Duration = 10s) ->
   answer
 }
 
+// Returns the problem of a call that has to be refused.
+pub fn refusal<T, E>(name: Str, call: fn() -> T fails E) -> E {
+  _ = timed(name, call) catch problem { return problem }
+  panic("not refused: {name}")
+}
+
 fn check_time(name: Str, began: MonotonicTime, limit: Duration) {
   took = Clock.monotonic() - began
   if took >= limit { panic("too slow: {name} took {took}") }

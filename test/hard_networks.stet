@@ -1,125 +1,54 @@
 // Times calls on networks whose shape or numbering is chosen to make the package slow.
 
-import maxplus { Deadline, Network, NetworkCycle, NetworkLink, NetworkProblem, StepProblem }
+import maxplus { Network, NetworkCycle, NetworkLink, StepProblem }
 import random
-import ./checks { check, timed }
+import ./bands { band, check_band }
+import ./checks { check, refusal, timed }
 import ./numbering { Numbering, fully_renumbered, renumbered }
 
-fn check_renumbered_ring(edit rng: random.Rng) {
-  var links = List<NetworkLink>()
-  for from in 0..5000 {
-    for skip in [1, 5, 11, 23] {
-      to = from + skip
-      links.push(NetworkLink {
-        from,
-        to: to % 5000,
-        delay: 1001 * skip - skip * skip,
-        span: to / 5000,
-      })
-    }
-  }
+// The further a link skips, the more it saves for each place.
+fn growing_saving(skip: Int) -> Int { skip * (skip - 1) }
 
-  name = "renumbered ring"
+fn check_fixed_band(edit rng: random.Rng) {
+  links = band(List.filled(5000, [1, 5, 11, 23]), 1000, growing_saving)
   event_at = Numbering.against_old_shuffle.events(5000, links, edit rng)
-  ring = timed(name, () => Network.from_links(5000, fully_renumbered(links, event_at)))
-  cycle = timed("{name}'s cycle", () => ring.critical_cycle()) else panic("a ring has loops")
-  check("{name}'s cycle", "{cycle.time}" == "5000000")
-
-  timetable = timed("{name}'s timetable", () => ring.timetable(5_000_000))
-  for place, event in event_at {
-    check("{name}'s offsets", timetable.offsets[event] == 1000 * place)
-  }
-
-  in_steps = timed("{name} in steps", () => ring.timetable_in_steps(5_000_000, 10))
-  check("{name} in steps", in_steps == timetable)
-
-  _ = timed(
-    "{name}'s refusal",
-    () => ring.timetable_in_steps(4_999_990, 10),
-  ) catch NetworkProblem.period_too_short(_) {
-    return
-  }
-
-  panic("a period below the cycle time was allowed")
+  check_band("fixed band", fully_renumbered(links, event_at), event_at, 1000, step: 10)
 }
 
-// Each place on a ring has a link to the next, which takes `hop`, and three that skip ahead and
-// save a little time. A lap is one round.
 fn drawn_band(event_count: Size, hop: Int, edit rng: random.Rng) -> List<NetworkLink> {
   reach = 4 << rng.below(6)
-  var links = List<NetworkLink>()
-  for from in 0..event_count {
-    for skip in [1, 2 + rng.below(reach), 2 + rng.below(reach), 2 + rng.below(reach)] {
-      to = from + skip
-      delay = (hop + 1) * skip - skip * skip
-      links.push(NetworkLink { from, to: to % event_count, delay, span: to / event_count })
-    }
-  }
+  skips = List<[Int; 4]>.filled_by(event_count, _ => {
+    [1, 2 + rng.below(reach), 2 + rng.below(reach), 2 + rng.below(reach)]
+  })
 
-  links
+  band(skips, hop, growing_saving)
 }
 
-fn outcome_in_twos(network: Network, period: Int) -> Text {
-  _ = network.timetable_in_steps(period, 2) catch problem {
-    return match problem {
-      NetworkProblem.period_too_short(_) => "too short"
-      StepProblem.no_period_fits(_) => "no period"
-      StepProblem.step_too_coarse(_) => "too coarse"
-      else => fail problem
-    }
-  }
-
-  "timetable"
-}
-
-// Makes every call, and gets each refusal that takes a search.
+// The hop is odd, so a step of 2 has to stretch it.
 fn check_drawn_band(numbering: Numbering, edit rng: random.Rng) {
-  name = "band numbered {numbering}"
+  name = "drawn band numbered {numbering}"
   hop = 1001 + 2 * rng.below(1 << rng.below(42))
-  lap = 5000 * hop
   var links = drawn_band(5000, hop, edit rng)
   event_at = numbering.events(5000, links, edit rng)
-  band = timed(name, () => Network.from_links(5000, fully_renumbered(links, event_at)))
-
-  cycle = timed(name, () => band.critical_cycle()) else panic("a band has loops")
-  check(name, "{cycle.time}" == "{lap}")
-
-  timetable = timed(name, () => band.timetable(lap))
-  times = timed(name, () => band.run(List.filled(100, List<Int?>.filled(5000, 0))))
-  latest = timed(name, () => band.latest_times(List.filled(100, List.filled(5000, Deadline.by(0)))))
-  for place, event in event_at {
-    check(name, timetable.offsets[event] == place * hop)
-    check(name, times[99][event] == 99 * lap + place * hop)
-    check(name, latest[0][event] == :by((place + 1) * hop - 100 * lap))
-  }
-
-  check(name, timed(name, () => outcome_in_twos(band, lap - 2)) == "too short")
-  check(name, timed(name, () => outcome_in_twos(band, lap + 4998)) == "too coarse")
-  check(name, timed(name, () => outcome_in_twos(band, lap + 5000)) == "timetable")
+  check_band(name, fully_renumbered(links, event_at), event_at, hop, step: 2)
 
   // Now the last hop can't be stretched to an even length.
   links[19_999] = NetworkLink { from: 4999, to: 4998, delay: -hop, span: 0 }
   stuck = timed(name, () => Network.from_links(5000, fully_renumbered(links, event_at)))
-  check(name, timed(name, () => outcome_in_twos(stuck, lap)) == "no period")
+  no_period = refusal(name, () => stuck.timetable_in_steps(5000 * hop, 2))
+  check("{name}: no period", no_period is StepProblem.no_period_fits(_))
 
   // Now the hops together take just longer than they may.
   links[19_999] = NetworkLink { from: 4999, to: 0, delay: 1 - 4999 * hop, span: 0 }
-  _ = timed(
-    name,
-    () => Network.from_links(5000, fully_renumbered(links, event_at)),
-  ) catch :deadlock(named) {
-    check(name, named.links.size == 5000)
-    return
-  }
-
-  panic("a deadlock was allowed")
+  deadlock = refusal(name, () => Network.from_links(5000, fully_renumbered(links, event_at)))
+  check("{name}: deadlock", deadlock is :deadlock(named) and named.links.size == 5000)
 }
 
 // This takes too long in a shuffled order, so it shows that a Scout's advice is taken.
 fn check_large_band(edit rng: random.Rng) {
   links = drawn_band(25_000, 1000, edit rng)
-  band = timed("large band", () => Network.from_links(25_000, links), 2s)
-  timetable = timed("large band", () => band.timetable(25_000_000), 2s)
+  network = timed("large band", () => Network.from_links(25_000, links), 2s)
+  timetable = timed("large band", () => network.timetable(25_000_000), 2s)
   check("large band", timetable.offsets == List.filled_by(25_000, place => 1000 * place))
 }
 
@@ -234,5 +163,5 @@ fn main() {
 
   check_large_band(edit rng)
   check_skipping_rings(edit rng)
-  check_renumbered_ring(edit rng)
+  check_fixed_band(edit rng)
 }

@@ -1,15 +1,17 @@
 // Makes each call on networks of 5,000 events and up to 20,000 links, with 100 rounds. Their
 // answers are known by construction, and each call has to take under ten seconds.
 
-import maxplus { Deadline, Network, NetworkLink, NetworkProblem, StepProblem }
+import maxplus { Network, NetworkLink }
 import random
-import ./checks { check, timed }
+import ./bands { band, check_band }
+import ./checks { check, refusal, timed }
+import ./numbering { Numbering, renumbered }
 
 const event_count = 5000
 const round_count = 100
 const last = event_count - 1
 
-// This is the ticket's case 8.
+// Each event waits for the next higher one, and a lap takes three rounds.
 fn check_ring() {
   var links = List.filled_by(last, to => NetworkLink { from: to + 1, to, delay: 1, span: 0 })
   links.push(NetworkLink { from: 0, to: last, delay: 1, span: 3 })
@@ -39,107 +41,35 @@ fn check_ring_in_minutes() {
   check("ring's slacks in minutes", timetable.slacks == List.filled(last, 0) + [75])
 }
 
-// Each place on a ring has a link to the next four, and a skip saves a little time. So nearly every
-// link that's added moves all that's after it, which is slow in a shuffled order.
-fn band(event_at: [Int], step: Int, closing_span: Int) -> List<NetworkLink> {
-  var links = List<NetworkLink>()
-  for place in reverse 0..event_count {
-    for skip in reverse 0..4 {
-      to = place + 1 + skip
-      links.push(NetworkLink {
-        from: event_at[place],
-        to: event_at[to % event_count],
-        delay: step + skip * (step - 7),
-        span: if to > last { closing_span } else { 0 },
-      })
-    }
-  }
-
-  links
+// Each place leads to the next four, and the links are listed from the far end.
+fn near_band(hop: Int) -> List<NetworkLink> {
+  band(List.filled(event_count, [1, 2, 3, 4]), hop, skip => 7 * (skip - 1)).reversed()
 }
 
-fn check_band(event_at: [Int], step: Int) {
-  network = timed("band", () => Network.from_links(event_count, band(event_at, step, 1)))
-  lap = step * event_count
-
-  cycle = timed("band's cycle", () => network.critical_cycle()) else panic("the band has loops")
-  check("band's cycle", "{cycle.time}" == "{lap}" and cycle.links.size == event_count)
-
-  timetable = timed("band's timetable", () => network.timetable(lap))
-  var releases = List.filled(round_count, List<Int?>.filled(event_count, 0))
-  var deadlines = List.filled(round_count, List.filled(event_count, Deadline.by(0)))
-  times = timed("band's run", () => network.run(releases))
-  latest = timed("band's latest times", () => network.latest_times(deadlines))
-  for place, event in event_at {
-    check("band's offsets", timetable.offsets[event] == place * step)
-    for round in 0..round_count {
-      check("band's run", times[round][event] == round * lap + place * step)
-      check(
-        "band's latest times",
-        latest[round][event] == :by((round - 99) * lap + (place - last) * step),
-      )
-    }
-  }
-
-  _ = timed(
-    "band's short period",
-    () => network.timetable(lap - 1),
-  ) catch :period_too_short(named) {
-    check("band's short period", named.links == cycle.links)
-    return
-  }
-
-  panic("a period below the cycle time was allowed")
-}
-
-// A link to the next place takes 999, which is 1,000 in steps of 2. A refusal needs more searches.
-fn check_band_in_steps(event_at: [Int]) {
-  network = Network.from_links(event_count, band(event_at, 999, 1))
-
-  timetable = timed("band in steps", () => network.timetable_in_steps(1000 * event_count, 2))
-  for place, event in event_at {
-    check("band in steps", timetable.offsets[event] == place * 1000)
-  }
-
-  for period in [1000 * event_count - 2, 999 * event_count - 2] {
-    _ = timed("band's refusal", () => network.timetable_in_steps(period, 2)) catch problem {
-      (named, is_too_short) = match problem {
-        StepProblem.step_too_coarse(found) => (found, false)
-        NetworkProblem.period_too_short(found) => (found, true)
-        else => fail problem
-      }
-
-      check("band's refusal", is_too_short == (period < 999 * event_count))
-      check("band's refused loop", named.links.size == event_count)
-      continue
-    }
-
-    panic("a period with no room for the steps was allowed")
-  }
-}
-
+// If a lap stays within one round, every way round is a deadlock.
 fn check_deadlock(event_at: [Int]) {
-  _ = timed(
+  links = renumbered(near_band(7), event_at).map(link => NetworkLink { ..link, span: 0 })
+  problem = refusal("deadlock", () => Network.from_links(event_count, links))
+  check(
     "deadlock",
-    () => Network.from_links(event_count, band(event_at, 7, 0)),
-  ) catch :deadlock(named) {
-    check("deadlock", named.events[0] == named.events.min() and named.links.size >= event_count / 4)
-    return
-  }
-
-  panic("a deadlock was allowed")
+    problem is :deadlock(named)
+      and named.events[0] == named.events.min()
+      and named.links.size >= event_count / 4,
+  )
 }
 
 fn main() {
   check_ring()
   check_ring_in_minutes()
 
-  forward = List<Int>.filled_by(event_count, event => event)
-  var shuffled = copy forward, rng = random.new(1)
-  rng.shuffle(edit shuffled)
-  check_band(forward, 10)
-  check_band(forward.reversed(), 1 << 44)
-  check_band(shuffled, 1000)
-  for event_at in [forward, forward.reversed(), shuffled] { check_band_in_steps(event_at) }
-  check_deadlock(shuffled)
+  var rng = random.new(1)
+  for (order, even_hop) in [(Numbering.in_order, 10), (:reversed, 1 << 44), (:at_random, 1000)] {
+    event_at = order.events(event_count, near_band(even_hop), edit rng)
+    for hop in [even_hop, 999] {
+      links = renumbered(near_band(hop), event_at)
+      check_band("band of {hop} numbered {order}", links, event_at, hop, step: 2)
+    }
+
+    check_deadlock(event_at)
+  }
 }

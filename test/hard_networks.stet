@@ -1,10 +1,12 @@
-// Times calls on networks whose shape or numbering is chosen to make the package slow.
+// Times calls on networks whose shape or numbering is chosen to make the package slow. A
+// call has ten seconds, unless its check gives it less.
 
-import maxplus { Network, NetworkCycle, NetworkLink, StepProblem }
+import maxplus { Network, NetworkLink, StepProblem }
 import random
 import ./bands { band, check_band }
 import ./checks { check, refusal, timed }
-import ./numbering { Numbering, fully_renumbered, renumbered }
+import ./numbering { Numbering, fully_renumbered }
+import ./skipping_rings { check_drawn_ring, check_known_rings }
 
 // The further a link skips, the more it saves for each place.
 fn growing_saving(skip: Int) -> Int { skip * (skip - 1) }
@@ -52,78 +54,6 @@ fn check_large_band(edit rng: random.Rng) {
   check("large band", timetable.offsets == List.filled_by(25_000, place => 1000 * place))
 }
 
-fn skipping_ring(event_count: Size, base: Int) -> List<NetworkLink> {
-  var links = List<NetworkLink>()
-  for from in 0..event_count {
-    for k, skip in [1, 1, 2, 17] {
-      delay = base - 1000 * skip - ((k + 3) * from * from + 7 * from) % 307
-      links.push(NetworkLink { from, to: (from + skip) % event_count, delay, span: 1 })
-    }
-  }
-
-  links
-}
-
-// This is the second review's ring.
-fn ring_with_random_skips(event_count: Size) -> List<NetworkLink> {
-  var rng = random.new(0), links = List<NetworkLink>()
-  for from in 0..event_count {
-    for skip in [1, 1, 2, 2 + rng.below(2.pow(rng.below(9)))] {
-      delay = 1_000_000 - 1000 * skip - rng.below(300)
-      links.push(NetworkLink { from, to: (from + skip) % event_count, delay, span: 1 })
-    }
-  }
-
-  links
-}
-
-// A ring of 5,000 events has two seconds, and a larger one has ten.
-fn timed_cycle(name: Str, event_count: Size, links: [NetworkLink]) -> NetworkCycle {
-  ring = Network.from_links(event_count, links)
-  limit = if event_count <= 5000 { 2s } else { 10s }
-  timed(name, () => ring.critical_cycle(), limit) else panic("a ring has loops")
-}
-
-fn check_skipping_rings(edit rng: random.Rng) {
-  large = timed_cycle("large ring", 25_000, skipping_ring(25_000, 1_000_000))
-  check("large ring", "{large.time}" == "4994509583/5000" and large.links.size == 25_000)
-
-  reviewed = timed_cycle("random skips", 25_000, ring_with_random_skips(25_000))
-  check("random skips", "{reviewed.time}" == "6243131459/6250")
-
-  links = skipping_ring(5000, 0)
-  for order in [Numbering.in_order, :reversed, :in_strides] {
-    cycle = timed_cycle("small ring", 5000, renumbered(links, order.events(5000, links, edit rng)))
-    check("small ring", "{cycle.time}" == "-5490387/5000" and cycle.links.size == 5000)
-  }
-
-  mixed = links.map(link => NetworkLink { ..link, span: 1 + link.from % 3 })
-  check("mixed spans", timed_cycle("mixed spans", 5000, mixed).time.text() == "-610043/1111")
-}
-
-// A ring like those has a great many long loops whose times barely differ.
-fn check_drawn_ring(event_count: Size, numbering: Numbering, edit rng: random.Rng) {
-  unit = 1000 << rng.below(40)
-  base = unit * (rng.below(2001) - 1000)
-  reach = 1 << rng.below(9)
-  spans = 1 << rng.below(20)
-  var links = List<NetworkLink>()
-  for from in 0..event_count {
-    span = 1 + rng.below(spans)
-    for skip in [1, 1, 2, 2 + rng.below(reach)] {
-      delay = base - unit * skip - rng.below(unit / 3)
-      links.push(NetworkLink { from, to: (from + skip) % event_count, delay, span })
-    }
-  }
-
-  name = "ring of {event_count} numbered {numbering}"
-  links = fully_renumbered(links, numbering.events(event_count, links, edit rng))
-  cycle = timed_cycle(name, event_count, links)
-  total_delay = cycle.links.sum(number => i128(links[number].delay))
-  total_span = cycle.links.sum(number => links[number].span)
-  check(name, cycle.time.numerator * total_span == total_delay * cycle.time.denominator)
-}
-
 // This is built to slow the scouts. A hub has to be passed on again for each link of a long chain,
 // and the links that close the chain make them try a great many paces.
 fn check_chain_with_hub(numbering: Numbering, edit rng: random.Rng) {
@@ -162,6 +92,6 @@ fn main() {
   }
 
   check_large_band(edit rng)
-  check_skipping_rings(edit rng)
+  check_known_rings()
   check_fixed_band(edit rng)
 }

@@ -1,5 +1,9 @@
-// Times calls on networks whose shape or numbering is chosen to make the package slow. A
-// call has ten seconds, unless its check gives it less.
+// Times calls on networks whose shape or numbering is chosen to make the package slow. A call has
+// ten seconds, unless its check gives it less.
+//
+// README.md's slowest times come from a wider trial of 33 shapes, each numbered in order, in
+// reverse and at random. They included rings with fixed and random skips, grids, hubs and random
+// links. The slowest to search were rings with skips whose events all lead to one hub.
 
 import maxplus { Network, NetworkLink, StepProblem }
 import random

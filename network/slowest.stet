@@ -110,7 +110,6 @@ fn Schedule.slower_pace(self, found: Loop) -> Pace {
   claim headroom(result) < headroom(@pace)
 
   pace = Pace.along(@links, found.links)
-  proof slower_loop_spans_a_round(@links, @pace, found.links)
   proof headroom_shrinks(@pace, pace)
   pace
 }

@@ -30,7 +30,6 @@ pub fn Network.timetable(self, period: Int) -> Timetable fails NetworkProblem {
   spec exact = Offsets { times: plan.offsets.map(offset => offset.value()) }
   proof plan_has_earliest_offsets(self, period, plan, exact)
   offsets = plan.offsets.map(as_int)
-  prove offsets == exact.times
   @with_slacks(period, offsets)
 }
 

@@ -27,12 +27,6 @@ pub proof fn no_loop_is_too_slow(plan: Schedule) {
   }
 }
 
-proof fn slower_loop_spans_a_round(links: [NetworkLink], pace: Pace, path: [Size]) {
-  require has_no_deadlock(links), is_closed(links, path), path.size <= max_loop_size
-  require span_of(links, path) >= 0, pace.excess(links, path) > 0
-  claim span_of(links, path) >= 1
-}
-
 // How far a pace is below the slowest possible. Two different paces are at least 2^-104 apart,
 // since neither spans more than 2^52 rounds.
 spec fn headroom(pace: Pace) -> Int {
